@@ -1,0 +1,44 @@
+// Works out starting quantities backward from the booklets ordered.
+import ./job { Job, Terms, whole }
+
+// The good sheets that the estimator expects from feeding `fed`, working forward.
+pub spec fn expected_good(terms: Terms, fed: Int, needs_setup: Bool) -> Int {
+  running = max(fed - if needs_setup { terms.setup_sheets } else { 0 }, 0)
+  running * (whole - terms.waste_percent.units) / whole
+}
+
+// The sheets to feed into a stage to get `good` out. That's none if none are wanted.
+pub fn sheets_to_feed(terms: Terms, good: Int, needs_setup: Bool) -> Int {
+  claim result >= 0 and (result == 0) == (good <= 0)
+
+  // It's enough, and no smaller number is.
+  claim every fed: Int {
+    if fed >= 0 {
+      (expected_good(terms, fed, needs_setup) >= good) == (fed >= result)
+    }
+  }
+
+  if good <= 0 { return 0 }
+  running = (good * whole).ceil_div(whole - terms.waste_percent.units)
+  if needs_setup { running + terms.setup_sheets } else { running }
+}
+
+// How many sheets of each section go into each stage.
+pub data Quantities { to_print: Int, to_fold: Int, to_bind: Int }
+
+// The booklets that the estimator expects from printing this many sheets of every section.
+pub spec fn expected_booklets(job: Job, sheets: Int) -> Int {
+  printed = expected_good(job.press, sheets, true)
+  folded = expected_good(job.folder, printed, true)
+  expected_good(job.binder, folded, true)
+}
+
+pub fn starting_quantities(job: Job) -> Quantities {
+  claim result.to_print > 0
+  claim expected_booklets(job, result.to_print) >= job.booklets
+  claim expected_booklets(job, result.to_print - 1) < job.booklets
+
+  to_bind = sheets_to_feed(job.binder, job.booklets, true)
+  to_fold = sheets_to_feed(job.folder, to_bind, true)
+  Quantities { to_print: sheets_to_feed(job.press, to_fold, true), to_fold, to_bind }
+}

@@ -1,0 +1,49 @@
+// A job, as its file describes it: what's ordered, and what the estimator allows for each stage.
+import json { Json }
+
+// These ranges are far beyond any real job, and keep every total within an Int.
+pub const max_sheets = 100_000_000
+const max_sections = 1000
+
+pub type Sheets = Int where 0 <= it <= max_sheets
+pub type Quantity = Int where 1 <= it <= max_sheets
+pub type Percent = Decimal(2)
+pub type Allowance = Percent where 0 <= it <= 99
+pub type Name = Text where is_name(it), "must be one line of text that isn't blank"
+
+// What a Percent's `units` are at 100%.
+pub const whole = 10_000
+
+// One sheet makes one copy of a section.
+pub data SectionSpec {
+  name: Name,
+  stock: Sheets,  // All the paper there is for this section, including top-ups.
+}
+
+// The binder counts in sets, which have one sheet of each section.
+pub data Terms {
+  setup_sheets: Sheets,      // These are spoiled each time that a machine is set up.
+  waste_percent: Allowance,  // This is allowed on the sheets that follow them.
+}
+
+pub type SectionSpecs = List<SectionSpec>
+  where 1 <= it.size <= max_sections, "must have 1 to 1000 sections"
+
+pub data Job {
+  title: Name,
+  booklets: Quantity,
+  sections: SectionSpecs,
+  press: Terms,
+  folder: Terms,
+  binder: Terms,
+} where has_distinct_names(sections), "two sections have the same name"
+
+pub Job is Json
+
+fn is_name(text: Str) -> Bool {
+  not text.is_blank() and text.char_list().all(c => not c.is_unsafe_to_print())
+}
+
+fn has_distinct_names(sections: [SectionSpec]) -> Bool {
+  Set.of(sections.map(section => section.name)).size == sections.size
+}
