@@ -1,5 +1,6 @@
 // Works out starting quantities backward from the booklets ordered.
-import ./job { Job, Terms, whole }
+import ./costs { Usage, Work }
+import ./job { Job, Sheets, Terms, whole }
 
 // The good sheets that the estimator expects from feeding `fed`, working forward.
 pub spec fn expected_good(terms: Terms, fed: Int, needs_setup: Bool) -> Int {
@@ -41,4 +42,32 @@ pub fn starting_quantities(job: Job) -> Quantities {
   to_bind = sheets_to_feed(job.binder, job.booklets, true)
   to_fold = sheets_to_feed(job.folder, to_bind, true)
   Quantities { to_print: sheets_to_feed(job.press, to_fold, true), to_fold, to_bind }
+}
+
+// What the estimator expects the job to use, with one setup for each run.
+pub data Estimate { quantities: Quantities, usage: Usage }
+
+pub data TooLittlePaper { section: Text, stock: Sheets, needed: Int }
+
+pub fn of(job: Job) -> Estimate {
+  quantities = starting_quantities(job)
+  for section in job.sections {
+    if section.stock < quantities.to_print {
+      fail TooLittlePaper {
+        section: section.name,
+        stock: section.stock,
+        needed: quantities.to_print,
+      }
+    }
+  }
+
+  sections = job.sections.size
+  usage = Usage {
+    paper: List.filled(sections, quantities.to_print),
+    press: Work { setups: sections, fed: sections * quantities.to_print },
+    folder: Work { setups: sections, fed: sections * quantities.to_fold },
+    binder: Work { setups: 1, fed: quantities.to_bind },
+  }
+
+  Estimate { quantities, usage }
 }

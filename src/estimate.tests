@@ -20,3 +20,12 @@ test "the largest order with the worst allowances can be estimated" {
   job = Job { ..leaflet(booklets: 100_000_000), press: worst, folder: worst, binder: worst }
   expect starting_quantities(job).to_print == 101_010_100_000_000
 }
+
+test "the stock has to cover the starting quantity" {
+  expect of(leaflet(stock: 1350)).usage.paper == [1350, 1350]
+  expect of(leaflet(stock: 1349)) fails TooLittlePaper {
+    section: "cover",
+    stock: 1349,
+    needed: 1350,
+  }
+}

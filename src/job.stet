@@ -9,6 +9,8 @@ pub type Sheets = Int where 0 <= it <= max_sheets
 pub type Quantity = Int where 1 <= it <= max_sheets
 pub type Percent = Decimal(2)
 pub type Allowance = Percent where 0 <= it <= 99
+pub type Money = Decimal(2)
+pub type Price = Money where 0 <= it <= 100_000
 pub type Name = Text where is_name(it), "must be one line of text that isn't blank"
 
 // What a Percent's `units` are at 100%.
@@ -18,12 +20,15 @@ pub const whole = 10_000
 pub data SectionSpec {
   name: Name,
   stock: Sheets,  // All the paper there is for this section, including top-ups.
+  paper_per_thousand: Price,
 }
 
 // The binder counts in sets, which have one sheet of each section.
 pub data Terms {
   setup_sheets: Sheets,      // These are spoiled each time that a machine is set up.
   waste_percent: Allowance,  // This is allowed on the sheets that follow them.
+  setup_cost: Price,
+  cost_per_thousand: Price,  // This is paid on all that's fed in, whether or not it's spoiled.
 }
 
 pub type SectionSpecs = List<SectionSpec>

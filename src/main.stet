@@ -3,6 +3,7 @@ import cli
 import io
 import json
 import system
+import ./estimate { Estimate }
 import ./job { Job }
 import ./report
 
@@ -10,7 +11,7 @@ import ./report
 data Options { command: Command }
 
 type Command =
-  | estimate(job: cli.File)  // print the starting quantities
+  | estimate(job: cli.File)  // print the starting quantities and the expected cost
 
 Options is cli.Cli { command as "COMMAND" }
 
@@ -22,13 +23,23 @@ fn read_json<T: json.Json + Owned>(file: cli.File) -> T {
   json.decode_strict<T>(source) catch e { fail Failure.bad_input("{file}: {e}") }
 }
 
+fn estimate_of(job: Job) -> Estimate {
+  estimate.of(job) catch e {
+    shortfall = "needs {e.needed.with_commas()} sheets, but its stock is {e.stock.with_commas()}"
+    fail Failure.bad_input("{e.section} {shortfall}")
+  }
+}
+
 fn print(text: Str) {
   io.write_stdout(text) catch e { fail Failure.lost_output("the output is incomplete: {e}") }
 }
 
 fn carry_out(command: Command) -> u8 {
   match command {
-    :estimate(job_file) => print(report.estimate_text(read_json<Job>(job_file)))
+    :estimate(job_file) => {
+      job = read_json<Job>(job_file)
+      print(report.estimate_text(job, estimate_of(job)))
+    }
   }
 
   0

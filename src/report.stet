@@ -1,21 +1,29 @@
 // The text that the commands print.
 import unicode
-import ./estimate
-import ./job { Job }
+import ./costs
+import ./estimate { Estimate }
+import ./job { Job, Money }
 
-pub fn estimate_text(job: Job) -> Text {
-  quantities = estimate.starting_quantities(job)
-  rows: List<List<Text>> = [
+pub fn estimate_text(job: Job, estimated: Estimate) -> Text {
+  quantities: List<List<Text>> = [
     ["Sheets of each section", "Start with"],
-    ["Printing", quantities.to_print.with_commas()],
-    ["Folding", quantities.to_fold.with_commas()],
-    ["Binding", quantities.to_bind.with_commas()],
+    ["Printing", estimated.quantities.to_print.with_commas()],
+    ["Folding", estimated.quantities.to_fold.with_commas()],
+    ["Binding", estimated.quantities.to_bind.with_commas()],
   ]
 
-  heading =
-    "{job.title}: {counted(job.booklets, "booklet")} of {counted(job.sections.size, "section")}"
-  "{heading}\n\n{columns(rows)}"
+  var prices: List<List<Text>> = [["Cost", "Estimate"]]
+  for line in costs.bill(job, estimated.usage) { prices.push([line.label, money(line.amount)]) }
+
+  [heading(job), columns(quantities), columns(prices)].join("\n")
 }
+
+fn heading(job: Job) -> Text {
+  sections = counted(job.sections.size, "section")
+  "{job.title}: {counted(job.booklets, "booklet")} of {sections}\n"
+}
+
+fn money(amount: Money) -> Text { amount.text().with_commas() }
 
 fn counted(count: Int, noun: Str) -> Text {
   "{count.with_commas()} {noun}{if count == 1 { "" } else { "s" }}"

@@ -1,0 +1,36 @@
+// Prices what a job uses. The estimate and the outcome are both priced here, so they compare
+// fairly.
+import ./job { Job, Money, Price }
+
+pub data Work { setups: Int, fed: Int }
+
+// `paper` has the sheets that each section used, in the job's order.
+pub data Usage { paper: List<Int>, press: Work, folder: Work, binder: Work }
+
+pub data Line { label: Text, amount: Money }
+
+// Every bill has the same lines in the same order, and ends with their total.
+pub fn bill(job: Job, usage: Usage) -> List<Line> {
+  require usage.paper.size == job.sections.size
+
+  var paper: Money = 0
+  for at, section in job.sections {
+    paper += cost_of(usage.paper[at], section.paper_per_thousand)
+  }
+
+  lines: List<Line> = [
+    Line { label: "Paper", amount: paper },
+    Line { label: "Press setups", amount: Money(job.press.setup_cost) * usage.press.setups },
+    Line { label: "Printing", amount: cost_of(usage.press.fed, job.press.cost_per_thousand) },
+    Line { label: "Folder setups", amount: Money(job.folder.setup_cost) * usage.folder.setups },
+    Line { label: "Folding", amount: cost_of(usage.folder.fed, job.folder.cost_per_thousand) },
+    Line { label: "Binder setup", amount: Money(job.binder.setup_cost) * usage.binder.setups },
+    Line { label: "Binding", amount: cost_of(usage.binder.fed, job.binder.cost_per_thousand) },
+  ]
+
+  lines + [Line { label: "Total", amount: lines.sum(line => line.amount) }]
+}
+
+fn cost_of(sheets: Int, per_thousand: Price) -> Money {
+  Money(per_thousand).mul_div(sheets, 1000, :half_up) else panic("a job's ranges keep costs small")
+}
