@@ -41,6 +41,7 @@ pub data Job {
   press: Terms,
   folder: Terms,
   binder: Terms,
+  batch_size: Quantity = 250,  // A machine reports a count after at most this many sheets.
 } where has_distinct_names(sections), "two sections have the same name"
 
 pub Job is Json

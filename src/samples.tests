@@ -17,5 +17,6 @@ pub fn leaflet(booklets: Quantity = 900, stock: Sheets = 5000) -> Job {
     press: terms(100, 20),
     folder: terms(90, 0),
     binder: terms(10, 0),
+    batch_size: 500,
   }
 }

@@ -1,0 +1,53 @@
+// Follows one section's sheets from the paper store until they're folded.
+import ./job { Job, Sheets }
+import ./station { Feed, Station }
+
+pub type Section {
+  pub readonly stock: Sheets,
+  pub readonly ordered: Int,  // The starting quantity and every top-up.
+  pub readonly press: Station,
+  pub readonly folder: Station,
+}
+  claim @press.fed <= @ordered <= @stock
+  claim @folder.fed <= @press.good
+
+pub fn Section.new(stock: Sheets, starting_quantity: Int) -> Section {
+  require 0 <= starting_quantity <= stock
+
+  Section { stock, ordered: starting_quantity, press: Station.new(), folder: Station.new() }
+}
+
+pub fn Section.spare_paper(self) -> Int { @stock - @ordered }
+
+pub fn Section.unprinted(self) -> Int { @ordered - @press.fed }
+
+pub fn Section.unfolded(self) -> Int { @press.good - @folder.fed }
+
+// Whether a run is on a press or waiting for one, so that more sheets need no further setup.
+pub fn Section.has_open_run(self) -> Bool { @press.machine is not none or @unprinted() > 0 }
+
+pub fn Section.order(edit self, sheets: Int) {
+  require 0 <= sheets <= @spare_paper()
+
+  @ordered += sheets
+}
+
+pub fn Section.start_printing(edit self, job: Job, press: Int) -> Feed? {
+  @press.start(job.press, press, @unprinted(), job.batch_size)
+}
+
+pub fn Section.start_folding(edit self, job: Job, folder: Int) -> Feed? {
+  @folder.start(job.folder, folder, @unfolded(), job.batch_size)
+}
+
+pub fn Section.finish_printing(edit self, spoiled: Int) { @press.finish(spoiled) }
+
+pub fn Section.finish_folding(edit self, spoiled: Int) { @folder.finish(spoiled) }
+
+// Frees the machines that have nothing more coming. A folder waits for a press that's behind it,
+// since coming back to the section would cost a setup.
+pub fn Section.release_machines(edit self) {
+  if @unprinted() > 0 or @press.running > 0 { return }
+  @press.release()
+  if @unfolded() == 0 and @folder.running == 0 { @folder.release() }
+}
