@@ -42,6 +42,8 @@ pub data Job {
   folder: Terms,
   binder: Terms,
   batch_size: Quantity = 250,  // A machine reports a count after at most this many sheets.
+  // A top-up aims this many booklets over, so that a little more waste is covered.
+  cushion: Sheets = 0,
 } where has_distinct_names(sections), "two sections have the same name"
 
 pub Job is Json

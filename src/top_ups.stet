@@ -1,0 +1,120 @@
+// Decides when a section needs more sheets, and how many.
+import ./estimate { expected_good, sheets_to_feed }
+import ./job { Job, Terms }
+import ./section { Section }
+import ./station { Station }
+
+pub type Kind = extend_run | new_setup
+pub data TopUp { kind: Kind, sheets: Int }
+
+// The booklets that a section should make if `extra` more sheets were ordered, and waste from now
+// on matched the allowances. It works forward, and takes in every sheet wherever it is.
+pub spec fn forecast(job: Job, section: Section, binder: Station, extra: Int) -> Int {
+  to_print = extra + section.ordered - section.press.good - section.press.spoiled
+  printed = section.press.good + expected_good(job.press, to_print, section.press.machine is none)
+  to_fold = printed - section.folder.good - section.folder.spoiled
+  folded = section.folder.good + expected_good(job.folder, to_fold, section.folder.machine is none)
+  to_bind = folded - binder.good - binder.spoiled
+  binder.good + expected_good(job.binder, to_bind, binder.machine is none)
+}
+
+// The same, if nothing more were spoiled except by the setups that are due.
+pub spec fn without_waste(job: Job, section: Section, binder: Station, extra: Int) -> Int {
+  printed = max(extra + section.ordered - lost_at(job.press, section.press), section.press.good)
+  folded = max(printed - lost_at(job.folder, section.folder), section.folder.good)
+  max(folded - lost_at(job.binder, binder), binder.good)
+}
+
+spec fn lost_at(terms: Terms, station: Station) -> Int {
+  station.spoiled + if station.machine is none { terms.setup_sheets } else { 0 }
+}
+
+// The most booklets that a section could make if `extra` more sheets were ordered.
+pub fn best_case(job: Job, section: Section, binder: Station, extra: Int) -> Int {
+  require extra >= 0 and binder.fed <= section.folder.good
+  claim result == without_waste(job, section, binder, extra)
+
+  printed = section.press.running + section.press.runnable(job.press, section.unprinted() + extra)
+  folded =
+    section.folder.running + section.folder.runnable(job.folder, section.unfolded() + printed)
+  unbound = section.folder.good - binder.fed
+  binder.good + binder.running + binder.runnable(job.binder, unbound + folded)
+}
+
+// The sheets that have yet to be ordered for a section to make `booklets`. It works backward, and
+// at each stage takes off the sheets that are already there.
+fn shortage(job: Job, section: Section, binder: Station, booklets: Int) -> Int {
+  require binder.fed <= section.folder.good
+  claim result >= 0
+  claim every extra: Int {
+    if extra >= 0 {
+      (forecast(job, section, binder, extra) >= booklets) == (extra >= result)
+    }
+  }
+
+  to_bind = sheets_to_feed(job.binder, booklets - binder.good, binder.needs_setup())
+  at_binder = section.folder.good - binder.fed + binder.running
+  to_fold = sheets_to_feed(job.folder, to_bind - at_binder, section.folder.needs_setup())
+  at_folder = section.unfolded() + section.folder.running
+  to_print = sheets_to_feed(job.press, to_fold - at_folder, section.press.needs_setup())
+  at_press = section.unprinted() + section.press.running
+  max(to_print - at_press, 0)
+}
+
+// Extending a run is cheap, so that's done as soon as the forecast falls short of `goal`. Another
+// setup isn't, so it waits until the sheets in progress couldn't reach the goal with any luck.
+pub fn decide(job: Job, section: Section, binder: Station, goal: Int) -> TopUp? {
+  require binder.fed <= section.folder.good
+
+  // It acts exactly when there's paper, and the count is threatened or, off the press, lost.
+  claim (result is not none)
+    == (section.ordered < section.stock
+      and if section.has_open_run() {
+        forecast(job, section, binder, 0) < goal
+      } else {
+        without_waste(job, section, binder, 0) < goal
+      })
+
+  // A top-up covers the goal and the cushion if the paper allows, with not a sheet to spare.
+  claim if result is some(top_up) {
+    1 <= top_up.sheets <= section.stock - section.ordered
+      and forecast(job, section, binder, top_up.sheets - 1) < goal + job.cushion
+      and (forecast(job, section, binder, top_up.sheets) >= goal + job.cushion
+        or section.ordered + top_up.sheets == section.stock)
+  }
+
+  // No setup is paid for while the run is on a press, or while the count could still be made.
+  claim if result is some(top_up) and top_up.kind is :new_setup {
+    section.press.machine is none
+      and section.press.fed == section.ordered
+      and without_waste(job, section, binder, 0) < goal
+  }
+
+  claim if result is some(top_up) and top_up.kind is :extend_run { section.has_open_run() }
+
+  is_short = if section.has_open_run() {
+    shortage(job, section, binder, goal) > 0
+  } else {
+    best_case(job, section, binder, 0) < goal
+  }
+
+  if not is_short or section.spare_paper() == 0 { return none }
+  TopUp {
+    kind: if section.has_open_run() { :extend_run } else { :new_setup },
+    sheets: min(shortage(job, section, binder, goal + job.cushion), section.spare_paper()),
+  }
+}
+
+// Orders what `decide` calls for.
+pub fn apply(job: Job, edit section: Section, binder: Station, goal: Int) -> TopUp? {
+  require binder.fed <= section.folder.good
+
+  // One shortage is never ordered twice: until more is spoiled, there's nothing left to order.
+  claim decide(job, section, binder, goal) is none
+  claim result == decide(job, old section, binder, goal)
+  claim section.ordered == old section.ordered + (result?.sheets else 0)
+
+  top_up = try decide(job, section, binder, goal)
+  section.order(top_up.sheets)
+  top_up
+}
