@@ -16,6 +16,8 @@ pub type Name = Text where is_name(it), "must be one line of text that isn't bla
 // What a Percent's `units` are at 100%.
 pub const whole = 10_000
 
+pub type Stage = press | folder | binder
+
 // One sheet makes one copy of a section.
 pub data SectionSpec {
   name: Name,
@@ -41,6 +43,8 @@ pub data Job {
   press: Terms,
   folder: Terms,
   binder: Terms,
+  presses: Quantity = 1,
+  folders: Quantity = 1,
   batch_size: Quantity = 250,  // A machine reports a count after at most this many sheets.
   // A top-up aims this many booklets over, so that a little more waste is covered.
   cushion: Sheets = 0,

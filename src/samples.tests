@@ -1,5 +1,6 @@
 // Jobs that the tests share.
-import ./job { Allowance, Job, Quantity, SectionSpec, Sheets, Terms }
+import ./estimate
+import ./job { Allowance, Job, Percent, Quantity, SectionSpec, Sheets, Terms }
 
 pub fn terms(setup_sheets: Sheets, waste_percent: Allowance) -> Terms {
   Terms { setup_sheets, waste_percent, setup_cost: 40, cost_per_thousand: 10 }
@@ -17,6 +18,47 @@ pub fn leaflet(booklets: Quantity = 900, stock: Sheets = 5000) -> Job {
     press: terms(100, 20),
     folder: terms(90, 0),
     binder: terms(10, 0),
+    presses: 2,
+    folders: 2,
     batch_size: 500,
   }
+}
+
+// Jobs that are small enough for setups, rounding and the end of the paper to matter often.
+pub type Few = Int where 0 <= it <= 6
+pub type SmallTerms { setup_sheets: Few, tens_of_percent: Few }
+pub type Spares = List<u8> where 1 <= it.size <= 3
+
+pub data SmallJob {
+  booklets: Few,
+  spare_paper: Spares,
+  press: SmallTerms,
+  folder: SmallTerms,
+  binder: SmallTerms,
+  extra_presses: Few,
+  extra_folders: Few,
+  batch_size: Few,
+  cushion: Few,
+}
+
+fn SmallTerms.terms(self) -> Terms { terms(@setup_sheets, Percent.units(@tens_of_percent * 1000)) }
+
+pub fn SmallJob.job(self) -> Job {
+  job = Job {
+    ..leaflet(booklets: 1 + 5 * @booklets),
+    press: @press.terms(),
+    folder: @folder.terms(),
+    binder: @binder.terms(),
+    presses: 1 + @extra_presses,
+    folders: 1 + @extra_folders,
+    batch_size: 1 + 3 * @batch_size,
+    cushion: @cushion,
+  }
+
+  needed = estimate.starting_quantities(job).to_print
+  sections = List.filled_by(@spare_paper.size, at => {
+    SectionSpec { name: "part {at}", stock: needed + @spare_paper[at], paper_per_thousand: 50 }
+  })
+
+  Job { ..job, sections }
 }

@@ -1,0 +1,125 @@
+// The state of a whole order. It hands each free machine its next batch, and acts on each count.
+// It never waits, so its rules hold in whatever order the machines finish.
+import ./job { Job, Quantity, Stage }
+import ./section { Section }
+import ./station { Feed, Station }
+import ./top_ups { TopUp }
+
+pub data Machine { stage: Stage, number: Int }
+
+// A section is named by its position in the job.
+pub type Step = print(section: Int) | fold(section: Int) | bind
+pub data Batch { step: Step, feed: Feed }
+pub data Reorder { section: Int, top_up: TopUp }
+
+pub type Floor {
+  pub readonly job: Job,
+  pub readonly sections: List<Section>,
+  pub readonly binder: Station,
+}
+  claim @sections.size == @job.sections.size
+
+  // There are never more booklets than good copies of the scarcest section, or than were ordered.
+  claim every section in @sections { @binder.good <= @binder.fed <= section.folder.good }
+  claim @binder.good + @binder.running <= @job.booklets
+
+pub fn Floor.new(job: Job, starting_quantity: Int) -> Floor {
+  sections = job.sections.map(section => Section.new(section.stock, starting_quantity))
+  Floor { job, sections, binder: Station.new() }
+}
+
+// A section is on one machine of a kind at a time, so any beyond one for each would stand idle.
+pub fn Floor.machines(self) -> List<Machine> {
+  numbered(:press, min(@job.presses, @sections.size))
+    + numbered(:folder, min(@job.folders, @sections.size))
+    + numbered(:binder, 1)
+}
+
+fn numbered(stage: Stage, count: Int) -> List<Machine> {
+  List.filled_by(count, at => Machine { stage, number: at + 1 })
+}
+
+// The booklets to aim for. That's the order, unless some section lacks the paper for it, in which
+// case there's no use in topping up the others beyond what that one can make.
+fn Floor.goal(self) -> Int {
+  var goal: Int = @job.booklets
+  for section in @sections {
+    goal = min(goal, top_ups.best_case(@job, section, @binder, section.spare_paper()))
+  }
+
+  goal
+}
+
+// Whether all the booklets that can be bound have been. Some batches may still be running.
+pub fn Floor.is_over(self) -> Bool {
+  // The run ends short only if all the paper of some section couldn't make one more booklet.
+  claim result
+    == (@binder.good == @job.booklets or any section in @sections {
+      top_ups.without_waste(@job, section, @binder, section.stock - section.ordered) == @binder.good
+    })
+
+  @binder.good >= @goal()
+}
+
+// Starts the machine's next batch, or returns none if there's nothing for it just now.
+pub fn Floor.start_batch(edit self, machine: Machine) -> Batch? {
+  if @is_over() { return none }
+  match machine.stage {
+    :press => @start_printing(machine.number)
+    :folder => @start_folding(machine.number)
+    :binder => @start_binding(machine.number)
+  }
+}
+
+// A machine stays with the section that it's set up for, and otherwise takes the first that's
+// ready.
+fn Floor.start_printing(edit self, press: Int) -> Batch? {
+  held = @sections.find_where(section => section.press.machine == press)
+  for at in 0..@sections.size {
+    if (held is none or held == at) and @sections[at].start_printing(@job, press) is some(feed) {
+      return Batch { step: :print(at), feed }
+    }
+  }
+
+  none
+}
+
+fn Floor.start_folding(edit self, folder: Int) -> Batch? {
+  held = @sections.find_where(section => section.folder.machine == folder)
+  for at in 0..@sections.size {
+    if (held is none or held == at) and @sections[at].start_folding(@job, folder) is some(feed) {
+      return Batch { step: :fold(at), feed }
+    }
+  }
+
+  none
+}
+
+fn Floor.start_binding(edit self, binder: Int) -> Batch? {
+  scarcest = @sections.min_by(section => section.folder.good) else panic("a job has a section")
+  sets = scarcest.folder.good - @binder.fed
+  limit = Quantity.of(min(@job.batch_size, @job.booklets - @binder.good)) else return none
+  Batch { step: :bind, feed: try @binder.start(@job.binder, binder, sets, limit) }
+}
+
+// Takes the count of the batch that's running for `step`, and returns the top-ups that it led to.
+pub fn Floor.record(edit self, step: Step, spoiled: Int) -> List<Reorder> {
+  match step {
+    :print(at) => @sections[at].finish_printing(spoiled)
+    :fold(at) => @sections[at].finish_folding(spoiled)
+    :bind => @binder.finish(spoiled)
+  }
+
+  goal = @goal()
+  var reorders = List<Reorder>()
+  for at, edit section in @sections {
+    if top_ups.apply(@job, edit section, @binder, goal) is some(top_up) {
+      reorders.push(Reorder { section: at, top_up })
+    }
+
+    // This comes second, so that a run whose last batch fell short can still be extended.
+    section.release_machines()
+  }
+
+  reorders
+}

@@ -1,0 +1,119 @@
+import random
+import ./estimate
+import ./samples { SmallJob, leaflet }
+
+data Played { floor: Floor, reorders: List<Reorder> }
+
+// Runs a job to its end, with the machines finishing in an order that the seed picks.
+fn play(job: Job, seed: Int, spoils: fn(Batch) -> Int) -> Played {
+  var floor = Floor.new(job, estimate.starting_quantities(job).to_print), rng = random.new(seed)
+  var running = Map<Machine, Batch>(), reorders = List<Reorder>(), was_over = false
+  loop {
+    // A machine goes home when it sees that the run is over, so that mustn't be taken back.
+    expect floor.is_over() or not was_over
+    was_over = floor.is_over()
+
+    var machines = floor.machines()
+    rng.shuffle(edit machines)
+    for machine in machines {
+      if not running.has(machine) and floor.start_batch(machine) is some(batch) {
+        running[machine] = batch
+      }
+    }
+
+    next = rng.choice(running.keys()) else break
+    batch = running.swap_remove(next) else panic("it was just chosen")
+    reorders.append(floor.record(batch.step, spoils(batch)))
+  }
+
+  // Otherwise every machine would wait forever.
+  expect floor.is_over()
+  Played { floor, reorders }
+}
+
+fn allowed(job: Job, batch: Batch) -> Int {
+  terms = match batch.step {
+    :print(_) => job.press
+    :fold(_) => job.folder
+    :bind => job.binder
+  }
+
+  batch.feed.sheets * terms.waste_percent.units / 10_000
+}
+
+test "waste within the allowances needs no top-up" (small: SmallJob, seed: Int, is_lucky: Bool) {
+  job = small.job()
+  var rng = random.new(seed)
+  played = play(job, seed, batch => {
+    if is_lucky { rng.between(0, allowed(job, batch)) } else { allowed(job, batch) }
+  })
+
+  expect played.reorders.is_empty() and played.floor.binder.good == job.booklets
+  expect played.floor.sections.all(section => section.press.setups == 1)
+  expect played.floor.sections.all(section => section.folder.setups == 1)
+}
+
+test "whatever is spoiled, the run ends, and pays only for the setups that it chose" (
+  small: SmallJob,
+  seed: Int,
+) {
+  job = small.job()
+  var rng = random.new(seed)
+  played = play(job, seed, batch => rng.between(0, batch.feed.sheets))
+  for at, section in played.floor.sections {
+    reruns = played.reorders.count(each => each.section == at and each.top_up.kind is :new_setup)
+    expect section.folder.setups <= section.press.setups <= 1 + reruns
+  }
+
+  expect played.floor.binder.setups <= 1
+}
+
+test "with paper to spare, heavy waste still fills the order" (small: SmallJob, seed: Int) {
+  tight = small.job()
+  sections = tight.sections.map(section => job.SectionSpec { ..section, stock: 1_000_000 })
+  var rng = random.new(seed)
+  played = play(Job { ..tight, sections }, seed, batch => rng.between(0, batch.feed.sheets))
+  expect played.floor.binder.good == tight.booklets
+}
+
+// Spoils what's allowed, and `extra` more in the batch of `step` that follows `after` sheets.
+fn play_with_jam(job: Job, seed: Int, step: Step, after: Int, extra: Int) -> Played {
+  play(job, seed, batch => {
+    allowed(job, batch) + if batch.step == step and batch.feed.after == after { extra } else { 0 }
+  })
+}
+
+fn reorder(section: Int, kind: top_ups.Kind, sheets: Int) -> Reorder {
+  Reorder { section, top_up: TopUp { kind, sheets } }
+}
+
+test "one jam is ordered once, in whatever order the counts arrive" (seed: Int) {
+  played = play_with_jam(leaflet(), seed, :print(1), 100, 80)
+  expect played.reorders == [reorder(1, :extend_run, 100)]
+  expect played.floor.binder.good == 900
+}
+
+test "a shortfall in a run's last batch extends it" (seed: Int) {
+  expect play_with_jam(leaflet(), seed, :print(0), 1100, 80).reorders
+    == [reorder(0, :extend_run, 100)]
+}
+
+test "booklets spoiled at the very end are made again from every section" (seed: Int) {
+  played = play_with_jam(Job { ..leaflet(), batch_size: 2000 }, seed, :bind, 10, 30)
+  expect played.reorders == [reorder(0, :new_setup, 250), reorder(1, :new_setup, 250)]
+  expect played.floor.binder.good == 900
+}
+
+test "no section is run again for booklets that another has no paper for" (seed: Int) {
+  var job = Job { ..leaflet(), batch_size: 2000 }
+  job.sections[0].stock = 1350
+  played = play_with_jam(job, seed, :bind, 10, 30)
+  expect played.reorders.is_empty() and played.floor.binder.good == 870
+}
+
+test "each press takes a section of its own" {
+  var floor = Floor.new(Job { ..leaflet(), presses: 5 }, 1350)
+  expect floor.machines().count(machine => machine.stage is :press) == 2
+  expect floor.machines().filter_map(machine => floor.start_batch(machine)?.step)
+    == [Step.print(0), :print(1)]
+}
