@@ -3,7 +3,7 @@ import json { Json }
 
 // These ranges are far beyond any real job, and keep every total within an Int.
 pub const max_sheets = 100_000_000
-const max_sections = 1000
+pub const max_sections = 1000
 
 pub type Sheets = Int where 0 <= it <= max_sheets
 pub type Quantity = Int where 1 <= it <= max_sheets

@@ -1,6 +1,7 @@
-// Jobs that the tests share.
+// Jobs and shops that the tests share.
 import ./estimate
 import ./job { Allowance, Job, Percent, Quantity, SectionSpec, Sheets, Terms }
+import ./stand_ins { Behavior, Jam, Shop, Waste }
 
 pub fn terms(setup_sheets: Sheets, waste_percent: Allowance) -> Terms {
   Terms { setup_sheets, waste_percent, setup_cost: 40, cost_per_thousand: 10 }
@@ -22,6 +23,16 @@ pub fn leaflet(booklets: Quantity = 900, stock: Sheets = 5000) -> Job {
     folders: 2,
     batch_size: 500,
   }
+}
+
+// A machine that takes ten minutes to set up, and then runs 100 sheets a minute.
+pub fn wasting(min_waste_percent: Waste, max_waste_percent: Waste) -> Behavior {
+  Behavior { setup_minutes: 10, sheets_per_hour: 6000, min_waste_percent, max_waste_percent }
+}
+
+// A shop that spoils just what the leaflet allows, apart from its jams.
+pub fn steady_shop(take jams: List<Jam> = []) -> Shop {
+  Shop { press: wasting(20, 20), folder: wasting(0, 0), binder: wasting(0, 0), jams }
 }
 
 // Jobs that are small enough for setups, rounding and the end of the paper to matter often.

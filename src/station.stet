@@ -1,5 +1,5 @@
 // The count of one section at one stage, or of whole sets at the binder.
-import ./job { Quantity, Terms }
+import ./job { Quantity, Sheets, Terms }
 
 pub type Station {
   pub readonly fed: Int = 0,
@@ -15,7 +15,7 @@ pub type Station {
 
 // The sheets that go into a machine between two counts. They follow the `after` sheets that this
 // station has already taken, including those that a setup has just spoiled.
-pub data Feed { after: Int, sheets: Int, begins_with_setup: Bool }
+pub data Feed { after: Int, sheets: Sheets, begins_with_setup: Bool }
 
 pub fn Station.new() -> Station { Station {} }
 

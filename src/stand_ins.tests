@@ -1,0 +1,54 @@
+import sim
+import ./samples { Few, leaflet, steady_shop, wasting }
+
+fn batch(step: Step, after: Int, sheets: Int, begins_with_setup: Bool = false) -> Batch {
+  Batch { step, feed: Feed { after, sheets, begins_with_setup } }
+}
+
+test "a batch takes its setup and running time, divided by the speed" {
+  sim.set_max_delay(0ms)
+  with Machines = StandIns.new(leaflet(), steady_shop(), 1, 60) {
+    start = Clock.monotonic()
+    expect Machines.run(batch(:print(0), 100, 500, begins_with_setup: true)) == :counted(100)
+    expect Clock.monotonic() - start == 15s
+    expect Machines.run(batch(:fold(0), 100, 500)) == :counted(0)
+    expect Clock.monotonic() - start == 20s
+  }
+}
+
+test "waste varies within its range, and the seed repeats it" (seed: Int) {
+  stand_ins = StandIns.new(leaflet(), Shop { ..steady_shop(), press: wasting(2, 6) }, seed, 1)
+  counts = List.filled_by(50, at => stand_ins.spoiled_in(batch(:print(0), at * 1000, 1000)))
+  expect counts.all(spoiled => 20 <= spoiled <= 60) and counts.min() != counts.max()
+  expect stand_ins.spoiled_in(batch(:print(0), 7000, 1000)) == counts[7]
+}
+
+test "single sheets are spoiled at the given rate" {
+  stand_ins = StandIns.new(leaflet(), steady_shop(), 1, 1)
+  counts = List.filled_by(2000, at => stand_ins.spoiled_in(batch(:print(0), at, 1)))
+  expect 340 <= counts.sum() <= 460
+}
+
+test "jams spoil just their own sheets, even if they overlap" (
+  stretches: List<(Few, Few)>,
+  after: Few,
+  sheets: Few,
+) {
+  jams = stretches.map(((at, spoils)) => {
+    Jam { stage: :folder, section: "text", at: 2 * at + 1, spoils: spoils + 1 }
+  })
+
+  var expected = 0
+  for sheet in after + 1..=after + sheets {
+    if jams.any(jam => jam.at <= sheet < jam.at + jam.spoils) { expected += 1 }
+  }
+
+  stand_ins = StandIns.new(leaflet(), steady_shop(jams), 1, 1)
+  expect stand_ins.spoiled_in(batch(:fold(1), after, sheets)) == expected
+  expect stand_ins.spoiled_in(batch(each(:fold(0), :bind), after, sheets)) == 0
+}
+
+test "a jam has to name one of the job's sections" {
+  shop = steady_shop([Jam { stage: :press, section: "index", at: 1, spoils: 1 }])
+  expect StandIns.new(leaflet(), shop, 1, 1) fails UnknownSection { name: "index" }
+}
