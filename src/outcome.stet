@@ -1,0 +1,68 @@
+// Accounts for a run once its machines have stopped.
+import ./costs { Usage, Work }
+import ./floor { Floor }
+import ./section { Section }
+import ./station { Station }
+
+// Where one section's sheets went.
+pub type Tally {
+  pub readonly used: Int,
+  pub readonly bound: Int,
+  pub readonly spoiled_printing: Int,
+  pub readonly spoiled_folding: Int,
+  pub readonly spoiled_binding: Int,
+  pub readonly left_flat: Int,
+  pub readonly left_folded: Int,
+}
+  // Every sheet is bound, spoiled or left over.
+  claim @used
+    == @bound + @spoiled_printing + @spoiled_folding + @spoiled_binding + @left_flat + @left_folded
+  claim @bound >= 0 and @left_flat >= 0 and @left_folded >= 0
+  claim @spoiled_printing >= 0 and @spoiled_folding >= 0 and @spoiled_binding >= 0
+
+// `tallies` is in the order of the job's sections.
+pub data Outcome { finished: Int, tallies: List<Tally>, usage: Usage }
+
+pub fn of(floor: Floor) -> Outcome {
+  require floor.binder.running == 0
+  require floor.sections.all(section => section.press.running == 0 and section.folder.running == 0)
+  claim result.finished == floor.binder.good and result.tallies.size == floor.sections.size
+
+  // The sheets that are accounted for are the ones that went into a press, and that are paid for.
+  claim every at, section in floor.sections {
+    result.tallies[at].used == section.press.fed == result.usage.paper[at]
+      and result.tallies[at].bound == result.finished <= section.folder.good
+  }
+
+  usage = Usage {
+    paper: floor.sections.map(section => section.press.fed),
+    press: work_of(floor.sections.map(section => section.press)),
+    folder: work_of(floor.sections.map(section => section.folder)),
+    binder: work_of([floor.binder]),
+  }
+
+  tallies = floor.sections.map(section => tally(section, floor.binder))
+  Outcome { finished: floor.binder.good, tallies, usage }
+}
+
+fn tally(section: Section, binder: Station) -> Tally {
+  require section.press.running == 0 and section.folder.running == 0 and binder.running == 0
+  require binder.fed <= section.folder.good
+
+  Tally {
+    used: section.press.fed,
+    bound: binder.good,
+    spoiled_printing: section.press.spoiled,
+    spoiled_folding: section.folder.spoiled,
+    spoiled_binding: binder.spoiled,
+    left_flat: section.unfolded(),
+    left_folded: section.folder.good - binder.fed,
+  }
+}
+
+fn work_of(stations: [Station]) -> Work {
+  Work {
+    setups: stations.sum(station => station.setups),
+    fed: stations.sum(station => station.fed),
+  }
+}

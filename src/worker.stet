@@ -1,0 +1,58 @@
+// Runs an order, with a task for each machine. The tasks share one Floor.
+import tasks
+import ./estimate { Estimate }
+import ./floor { Batch, Floor, Machine, Reorder, Step }
+import ./job { Job }
+import ./machines { Machines }
+import ./outcome { Outcome }
+
+pub type Event = set_up(Machine, Step) | topped_up(Machine, Batch, spoiled: Int, List<Reorder>)
+
+// Hears of the events that cost money, as they happen.
+pub port Progress {
+  note(event: Event)
+}
+
+const counted = tasks.Notify.new()
+
+shared port Dispatch = Dispatcher { assign, record, outcome }
+
+type Dispatcher { floor: Floor }
+type Assignment = run(Batch) | go_home
+
+// Returns none if the machine has to wait for another's count.
+fn Dispatcher.assign(edit self, machine: Machine) -> Assignment? {
+  if @floor.is_over() { return :go_home }
+  :run(try @floor.start_batch(machine))
+}
+
+fn Dispatcher.record(edit self, step: Step, spoiled: Int) -> List<Reorder> {
+  reorders = @floor.record(step, spoiled)
+  counted.wake_all()
+  reorders
+}
+
+fn Dispatcher.outcome(self) -> Outcome { outcome.of(@floor) }
+
+pub fn run(job: Job, estimated: Estimate) -> Outcome {
+  floor = Floor.new(job, estimated.quantities.to_print)
+  crew = floor.machines()
+  with Dispatch = Dispatcher { floor } {
+    tasks.each_index(crew.size, at => operate(crew[at]))
+    Dispatch.outcome()
+  }
+}
+
+fn operate(machine: Machine) {
+  while counted.wait_for_item(() => Dispatch.assign(machine)) is :ok(:run(batch)) {
+    if batch.feed.begins_with_setup { Progress.note(:set_up(machine, batch.step)) }
+    spoiled = match Machines.run(batch) {
+      :counted(count) => count
+      // Sheets that nobody has counted can't be trusted to be good.
+      :interrupted | :timed_out | :canceled | :malformed => batch.feed.sheets
+    }
+
+    reorders = Dispatch.record(batch.step, spoiled)
+    if not reorders.is_empty() { Progress.note(:topped_up(machine, batch, spoiled, reorders)) }
+  }
+}

@@ -1,0 +1,121 @@
+import random
+import sim
+import ./costs { Work }
+import ./samples { SmallJob, leaflet, steady_shop }
+import ./stand_ins { Jam, StandIns }
+
+shared type Diary { events: List<Event> = [] }
+
+Diary is Progress {
+  fn note(edit self, event: Event) { @events.push(event) }
+}
+
+with Progress = Diary {}
+
+fn time_to_run(job: Job) -> Duration {
+  start = Clock.monotonic()
+  with Machines = StandIns.new(job, steady_shop(), 1, 1) { _ = run(job, estimate.of(job)) }
+  Clock.monotonic() - start
+}
+
+// A section takes 22.5 minutes to print. Its first 400 good sheets are out after 15, and then it
+// takes 19.1 to fold. The binder starts on the first 310 of those, and takes 19 in all.
+test "sections and stages run at the same time" {
+  sim.set_max_delay(0ms)
+  expect time_to_run(leaflet()) == 15m + 13.1m + 19m
+  expect time_to_run(Job { ..leaflet(), presses: 1 }) == 22.5m + 15m + 13.1m + 19m
+}
+
+test "a run that goes as estimated uses what was estimated" {
+  with Machines = StandIns.new(leaflet(), steady_shop(), 1, 1) {
+    estimated = estimate.of(leaflet())
+    expect run(leaflet(), estimated).usage == estimated.usage
+  }
+}
+
+test "two jams at once are each ordered once, however the tasks take turns" {
+  shop = steady_shop([
+    Jam { stage: :press, section: "cover", at: 101, spoils: 100 },
+    Jam { stage: :press, section: "text", at: 101, spoils: 200 },
+  ])
+
+  with Machines = StandIns.new(leaflet(), shop, 1, 1) {
+    ran = simulate(only: [], () => run(leaflet(), estimate.of(leaflet())))
+    expect ran.finished == 900 and ran.usage.paper == [1450, 1550]
+    expect ran.usage.press == Work { setups: 2, fed: 3000 }
+  }
+}
+
+// Machines that keep their own piles of sheets, and fail the test if they're given any that don't
+// exist. Each pile has a count for each section.
+shared type Piles {
+  job: Job,
+  rng: random.Rng,
+  blank: List<Int>,
+  flat: List<Int>,
+  folded: List<Int>,
+  spoiled: List<Int>,
+  booklets: Int = 0,
+}
+
+fn Piles.new(job: Job, seed: Int) -> Piles {
+  empty = List.filled(job.sections.size, 0)
+  blank = job.sections.map(section => Int(section.stock))
+  Piles { job, rng: random.new(seed), blank, flat: empty, folded: empty, spoiled: empty }
+}
+
+fn sheets_taken(terms: job.Terms, batch: Batch) -> Int {
+  batch.feed.sheets + if batch.feed.begins_with_setup { terms.setup_sheets } else { 0 }
+}
+
+Piles is Machines {
+  fn run(edit self, batch: Batch) -> Machines.run {
+    spoiled = @rng.between(0, batch.feed.sheets)
+    good = batch.feed.sheets - spoiled
+    match batch.step {
+      :print(at) => {
+        taken = sheets_taken(@job.press, batch)
+        @blank[at] -= taken
+        @flat[at] += good
+        @spoiled[at] += taken - good
+      }
+      :fold(at) => {
+        taken = sheets_taken(@job.folder, batch)
+        @flat[at] -= taken
+        @folded[at] += good
+        @spoiled[at] += taken - good
+      }
+      :bind => {
+        taken = sheets_taken(@job.binder, batch)
+        for edit pile in @folded { pile -= taken }
+        for edit pile in @spoiled { pile += taken - good }
+        @booklets += good
+      }
+    }
+
+    expect (@blank + @flat + @folded).all(pile => pile >= 0)
+    :counted(spoiled)
+  }
+}
+
+test "the outcome matches the piles on the shop floor" (small: SmallJob, seed: Int) {
+  job = small.job()
+  with Machines = Piles.new(job, seed) {
+    ran = simulate(only: [], () => run(job, estimate.of(job)))
+    expect ran.finished == Machines.booklets
+    for at, tally in ran.tallies {
+      expect tally.used == job.sections[at].stock - Machines.blank[at]
+      expect (tally.left_flat, tally.left_folded) == (Machines.flat[at], Machines.folded[at])
+      expect tally.spoiled_printing + tally.spoiled_folding + tally.spoiled_binding
+        == Machines.spoiled[at]
+    }
+  }
+}
+
+test "a batch whose count is lost is written off and made again" {
+  with Machines = StandIns.new(leaflet(), steady_shop(), 1, 1) {
+    Machines.run.answer_next(each(:interrupted, :timed_out, :malformed))
+    ran = run(leaflet(), estimate.of(leaflet()))
+    expect ran.finished == 900 and ran.usage.paper.sorted() == [1350, 1850]
+  }
+}
