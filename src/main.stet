@@ -4,16 +4,27 @@ import io
 import json
 import system
 import ./estimate { Estimate }
-import ./job { Job }
+import ./job { Job, Quantity }
+import ./machines { Machines }
 import ./report
+import ./stand_ins { Shop, StandIns }
+import ./worker { Event, Progress }
 
-// Estimates a booklet order.
+// Estimates a booklet order, or runs it through stand-in presses, folders and a binder.
 data Options { command: Command }
 
 type Command =
   | estimate(job: cli.File)  // print the starting quantities and the expected cost
+  | run(job: cli.File, shop: cli.File, RunOptions)  // run the job, and compare it with the estimate
+
+data RunOptions {
+  seed: Int = 1,           // picks how the waste falls
+  speed: Quantity = 3600,  // run N times as fast as real machines
+  quiet: Bool,             // don't report setups and top-ups as they happen
+}
 
 Options is cli.Cli { command as "COMMAND" }
+RunOptions is cli.Cli { quiet as "-q --quiet" }
 
 // Each case holds the message for the user.
 type Failure = bad_input(Text) | lost_output(Text)
@@ -34,15 +45,43 @@ fn print(text: Str) {
   io.write_stdout(text) catch e { fail Failure.lost_output("the output is incomplete: {e}") }
 }
 
-fn carry_out(command: Command) -> u8 {
-  match command {
-    :estimate(job_file) => {
-      job = read_json<Job>(job_file)
-      print(report.estimate_text(job, estimate_of(job)))
-    }
+// Reports progress on standard error, to keep it apart from the result.
+type Narrator { job: Job, is_quiet: Bool }
+
+Narrator is Progress {
+  fn note(self, event: Event) {
+    if @is_quiet { return }
+    for line in report.event_lines(@job, event) { io.print_error(line) }
+  }
+}
+
+fn print_estimate(job_file: cli.File) -> u8 {
+  job = read_json<Job>(job_file)
+  print(report.estimate_text(job, estimate_of(job)))
+  0
+}
+
+// Returns 1 if the order wasn't filled.
+fn run_job(job_file: cli.File, shop_file: cli.File, options: RunOptions) -> u8 {
+  job = read_json<Job>(job_file)
+  estimated = estimate_of(job)
+  shop = read_json<Shop>(shop_file)
+  machines = StandIns.new(job, shop, options.seed, options.speed) catch e {
+    fail Failure.bad_input("{shop_file}: a jam is in {e.name}, but the job has no such section")
   }
 
-  0
+  with Machines = machines, Progress = Narrator { job, is_quiet: options.quiet } {
+    outcome = worker.run(job, estimated)
+    print(report.outcome_text(job, estimated, outcome))
+    if outcome.finished == job.booklets { 0 } else { 1 }
+  }
+}
+
+fn carry_out(command: Command) -> u8 {
+  match command {
+    :estimate(job_file) => print_estimate(job_file)
+    :run(job_file, shop_file, options) => run_job(job_file, shop_file, options)
+  }
 }
 
 fn report_error(exit_code: u8, message: Str) -> u8 {

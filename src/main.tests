@@ -1,10 +1,18 @@
 // These tests run the real main on a simulated machine.
 import json
 import server/scenarios { CommandResult, run_command, write_file }
-import ./samples { leaflet }
+import ./samples { leaflet, steady_shop, wasting }
+import ./stand_ins { Jam }
 
 fn with_tool(scene: fn()) {
-  scenarios.run(main, autostart: false, files: [("job", json.encode(leaflet()))], scene)
+  // The press makes up for its jam. The folder's comes after the run has left the press.
+  shop = steady_shop([
+    Jam { stage: :press, section: "cover", at: 101, spoils: 100 },
+    Jam { stage: :folder, section: "text", at: 961, spoils: 40 },
+  ])
+
+  job = json.encode(Job { ..leaflet(), cushion: 20 })
+  scenarios.run(main, autostart: false, files: [("job", job), ("shop", json.encode(shop))], scene)
 }
 
 test "estimate prints the starting quantities and the cost" with scenarios {
@@ -55,5 +63,73 @@ test "a job that makes no sense is refused" with scenarios {
       == refusal(`changed: "sections[0].name": must be one line of text that isn't blank`)
     expect estimate_changed("title", "titel")
       == refusal("changed: line 1: titel isn't allowed here. Did you mean title?")
+  })
+}
+
+test "run reports each decision, and then the outcome against the estimate" with scenarios {
+  with_tool(() => {
+    progress = """
+      press 1 sets up for cover
+      press 2 sets up for text
+      press 1 spoiled 180 of 500 (cover)
+        extending the run of cover by 125 sheets
+      folder 1 sets up for cover
+      folder 2 sets up for text
+      binder 1 sets up for booklets
+      folder 2 spoiled 40 of 100 (text)
+        paying for another setup to print 175 sheets of text
+      press 1 sets up for text
+
+      """
+    expected = """
+      Leaflet: 900 booklets of 2 sections
+      Finished 900 booklets.
+
+                  Sheets  Sheets          Spoiled  Spoiled  Spoiled  Left    Left
+      Section  estimated    used  Bound  printing  folding  binding  flat  folded
+      cover        1,350   1,475    900       455       90       10     0      20
+      text         1,350   1,525    900       465      130       10     0      20
+      Total        2,700   3,000  1,800       920      220       20     0      40
+
+      Cost           Estimate  Actual  Difference
+      Paper            202.50  223.75      +21.25
+      Press setups      80.00  120.00      +40.00
+      Printing          27.00   30.00       +3.00
+      Folder setups     80.00   80.00        0.00
+      Folding           20.00   20.80       +0.80
+      Binder setup      40.00   40.00        0.00
+      Binding            9.10    9.10        0.00
+      Total            458.60  523.65      +65.05
+
+      """
+    expect run_command("run job shop --speed 60")
+      == CommandResult { stdout: expected, stderr: progress }
+    expect run_command("run job shop --speed 60 -q") == CommandResult { stdout: expected }
+  })
+}
+
+test "a binder that spoils everything ends the run when the paper does" with scenarios {
+  with_tool(() => {
+    write_file("shop", json.encode(Shop { ..steady_shop(), binder: wasting(100, 100) }))
+    ran = run_command("run job shop")
+    expect ran.exit_code == 1
+    expect ran.stdout.contains("Finished 0 booklets, 900 short: the paper ran out.")
+  })
+}
+
+fn run_in(shop: Str) -> CommandResult {
+  write_file("shop", shop)
+  run_command("run job shop")
+}
+
+test "a shop that makes no sense is refused" with scenarios {
+  with_tool(() => {
+    jam = Jam { stage: :press, section: "index", at: 1, spoils: 1 }
+    shop = json.encode(steady_shop([jam]))
+    expect run_in(shop) == refusal("shop: a jam is in index, but the job has no such section")
+    expect run_in(shop.replace(`"stage":"press"`, `"stage":"binder"`))
+      == refusal(`shop: "jams[0]": a jam names a section unless it's in the binder`)
+    expect run_in(shop.replace(`"min_waste_percent":20`, `"min_waste_percent":21`))
+      == refusal(`shop: "press": min_waste_percent is above max_waste_percent`)
   })
 }

@@ -2,7 +2,10 @@
 import unicode
 import ./costs
 import ./estimate { Estimate }
+import ./floor { Machine, Step }
 import ./job { Job, Money }
+import ./outcome { Outcome, Tally }
+import ./worker { Event }
 
 pub fn estimate_text(job: Job, estimated: Estimate) -> Text {
   quantities: List<List<Text>> = [
@@ -16,6 +19,98 @@ pub fn estimate_text(job: Job, estimated: Estimate) -> Text {
   for line in costs.bill(job, estimated.usage) { prices.push([line.label, money(line.amount)]) }
 
   [heading(job), columns(quantities), columns(prices)].join("\n")
+}
+
+pub fn outcome_text(job: Job, estimated: Estimate, outcome: Outcome) -> Text {
+  sheets = sheets_table(job, estimated, outcome)
+  prices = cost_table(job, estimated, outcome)
+  [heading(job) + verdict(job, outcome), sheets, prices].join("\n")
+}
+
+fn verdict(job: Job, outcome: Outcome) -> Text {
+  finished = "Finished {counted(outcome.finished, "booklet")}"
+  if outcome.finished == job.booklets { return "{finished}.\n" }
+  "{finished}, {(job.booklets - outcome.finished).with_commas()} short: the paper ran out.\n"
+}
+
+fn sheets_table(job: Job, estimated: Estimate, outcome: Outcome) -> Text {
+  var rows: List<List<Text>> = [
+    ["", "Sheets", "Sheets", "", "Spoiled", "Spoiled", "Spoiled", "Left", "Left"],
+    ["Section", "estimated", "used", "Bound", "printing", "folding", "binding", "flat", "folded"],
+  ]
+
+  var totals = [0; 8]
+  for at, tally in outcome.tallies {
+    counts = sheet_counts(estimated.usage.paper[at], tally)
+    rows.push(count_row(job.sections[at].name, counts))
+    for column, count in counts { totals[column] += count }
+  }
+
+  rows.push(count_row("Total", totals))
+  columns(rows)
+}
+
+fn sheet_counts(estimated: Int, tally: Tally) -> [Int; 8] {
+  [
+    estimated,
+    tally.used,
+    tally.bound,
+    tally.spoiled_printing,
+    tally.spoiled_folding,
+    tally.spoiled_binding,
+    tally.left_flat,
+    tally.left_folded,
+  ]
+}
+
+fn count_row(label: Str, counts: [Int]) -> List<Text> {
+  var row: List<Text> = [label]
+  for count in counts { row.push(count.with_commas()) }
+  row
+}
+
+fn cost_table(job: Job, estimated: Estimate, outcome: Outcome) -> Text {
+  actual = costs.bill(job, outcome.usage)
+  var rows: List<List<Text>> = [["Cost", "Estimate", "Actual", "Difference"]]
+  for at, line in costs.bill(job, estimated.usage) {
+    difference = actual[at].amount - line.amount
+    signed = "{if difference > 0 { "+" } else { "" }}{money(difference)}"
+    rows.push([line.label, money(line.amount), money(actual[at].amount), signed])
+  }
+
+  columns(rows)
+}
+
+// Returns a line for a setup, or one for a count with a line below it for each top-up.
+pub fn event_lines(job: Job, event: Event) -> List<Text> {
+  match event {
+    :set_up(machine, step) => ["{machine_name(machine)} sets up for {subject(job, step)}"]
+    :topped_up(machine, batch, spoiled, reorders) => {
+      loss = "{spoiled.with_commas()} of {batch.feed.sheets.with_commas()}"
+      var lines: List<Text> = [
+        "{machine_name(machine)} spoiled {loss} ({subject(job, batch.step)})",
+      ]
+      for reorder in reorders {
+        name = job.sections[reorder.section].name
+        sheets = counted(reorder.top_up.sheets, "sheet")
+        lines.push(match reorder.top_up.kind {
+          :extend_run => "  extending the run of {name} by {sheets}"
+          :new_setup => "  paying for another setup to print {sheets} of {name}"
+        })
+      }
+
+      lines
+    }
+  }
+}
+
+fn machine_name(machine: Machine) -> Text { "{machine.stage.name} {machine.number}" }
+
+fn subject(job: Job, step: Step) -> Text {
+  match step {
+    :print(at) | :fold(at) => job.sections[at].name
+    :bind => "booklets"
+  }
 }
 
 fn heading(job: Job) -> Text {
