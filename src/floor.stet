@@ -102,14 +102,18 @@ fn Floor.start_binding(edit self, binder: Int) -> Batch? {
   Batch { step: :bind, feed: try @binder.start(@job.binder, binder, sets, limit) }
 }
 
-// Takes the count of the batch that's running for `step`, and returns the top-ups that it led to.
-pub fn Floor.record(edit self, step: Step, spoiled: Int) -> List<Reorder> {
+// Takes the count of the batch that's running for `step`, and orders nothing.
+pub fn Floor.finish_batch(edit self, step: Step, spoiled: Int) {
   match step {
     :print(at) => @sections[at].finish_printing(spoiled)
     :fold(at) => @sections[at].finish_folding(spoiled)
     :bind => @binder.finish(spoiled)
   }
+}
 
+// Takes a count, and returns the top-ups that it led to.
+pub fn Floor.record(edit self, step: Step, spoiled: Int) -> List<Reorder> {
+  @finish_batch(step, spoiled)
   goal = @goal()
   var reorders = List<Reorder>()
   for at, edit section in @sections {

@@ -2,6 +2,7 @@
 import cli
 import io
 import json
+import sockets
 import system
 import ./estimate { Estimate }
 import ./job { Job, Quantity }
@@ -71,9 +72,12 @@ fn run_job(job_file: cli.File, shop_file: cli.File, options: RunOptions) -> u8 {
   }
 
   with Machines = machines, Progress = Narrator { job, is_quiet: options.quiet } {
-    outcome = worker.run(job, estimated)
+    (outcome, received) = sockets.until_signal([:int, :term], 5s, () => worker.run(job, estimated))
     print(report.outcome_text(job, estimated, outcome))
-    if outcome.finished == job.booklets { 0 } else { 1 }
+
+    // Shells expect a program to end by the signal that it received.
+    if received is some(signal) { Signals.exit_with_signal(signal) }
+    if outcome.ending is :filled { 0 } else { 1 }
   }
 }
 

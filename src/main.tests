@@ -1,6 +1,7 @@
 // These tests run the real main on a simulated machine.
 import json
-import server/scenarios { CommandResult, run_command, write_file }
+import tasks
+import server/scenarios { CommandResult, run_command, start_command, write_file }
 import ./samples { leaflet, steady_shop, wasting }
 import ./stand_ins { Jam }
 
@@ -114,6 +115,16 @@ test "a binder that spoils everything ends the run when the paper does" with sce
     ran = run_command("run job shop")
     expect ran.exit_code == 1
     expect ran.stdout.contains("Finished 0 booklets, 900 short: the paper ran out.")
+  })
+}
+
+test "Ctrl-C stops the run, which still reports" with scenarios {
+  with_tool(() => {
+    process = start_command("run job shop --speed 1")
+    _ = tasks.sleep(17m)
+    process.signal(:int)
+    expect process.wait_for_exit(1s) == 130
+    expect process.stdout().contains("Finished 0 booklets, 900 short: the run was stopped.")
   })
 }
 

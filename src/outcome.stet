@@ -20,13 +20,16 @@ pub type Tally {
   claim @bound >= 0 and @left_flat >= 0 and @left_folded >= 0
   claim @spoiled_printing >= 0 and @spoiled_folding >= 0 and @spoiled_binding >= 0
 
+pub type Ending = filled | out_of_paper | stopped
+
 // `tallies` is in the order of the job's sections.
-pub data Outcome { finished: Int, tallies: List<Tally>, usage: Usage }
+pub data Outcome { ending: Ending, finished: Int, tallies: List<Tally>, usage: Usage }
 
 pub fn of(floor: Floor) -> Outcome {
   require floor.binder.running == 0
   require floor.sections.all(section => section.press.running == 0 and section.folder.running == 0)
   claim result.finished == floor.binder.good and result.tallies.size == floor.sections.size
+  claim (result.ending is :filled) == (result.finished == floor.job.booklets)
 
   // The sheets that are accounted for are the ones that went into a press, and that are paid for.
   claim every at, section in floor.sections {
@@ -42,7 +45,12 @@ pub fn of(floor: Floor) -> Outcome {
   }
 
   tallies = floor.sections.map(section => tally(section, floor.binder))
-  Outcome { finished: floor.binder.good, tallies, usage }
+  Outcome { ending: ending_of(floor), finished: floor.binder.good, tallies, usage }
+}
+
+fn ending_of(floor: Floor) -> Ending {
+  if floor.binder.good == floor.job.booklets { return :filled }
+  if floor.is_over() { :out_of_paper } else { :stopped }
 }
 
 fn tally(section: Section, binder: Station) -> Tally {

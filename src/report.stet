@@ -29,8 +29,12 @@ pub fn outcome_text(job: Job, estimated: Estimate, outcome: Outcome) -> Text {
 
 fn verdict(job: Job, outcome: Outcome) -> Text {
   finished = "Finished {counted(outcome.finished, "booklet")}"
-  if outcome.finished == job.booklets { return "{finished}.\n" }
-  "{finished}, {(job.booklets - outcome.finished).with_commas()} short: the paper ran out.\n"
+  short = "{(job.booklets - outcome.finished).with_commas()} short"
+  match outcome.ending {
+    :filled => "{finished}.\n"
+    :out_of_paper => "{finished}, {short}: the paper ran out.\n"
+    :stopped => "{finished}, {short}: the run was stopped.\n"
+  }
 }
 
 fn sheets_table(job: Job, estimated: Estimate, outcome: Outcome) -> Text {

@@ -15,7 +15,7 @@ pub port Progress {
 
 const counted = tasks.Notify.new()
 
-shared port Dispatch = Dispatcher { assign, record, outcome }
+shared port Dispatch = Dispatcher { assign, record, finish_batch, outcome }
 
 type Dispatcher { floor: Floor }
 type Assignment = run(Batch) | go_home
@@ -32,8 +32,13 @@ fn Dispatcher.record(edit self, step: Step, spoiled: Int) -> List<Reorder> {
   reorders
 }
 
+fn Dispatcher.finish_batch(edit self, step: Step, spoiled: Int) {
+  @floor.finish_batch(step, spoiled)
+}
+
 fn Dispatcher.outcome(self) -> Outcome { outcome.of(@floor) }
 
+// If it's canceled, it stops the machines, and still accounts for every sheet.
 pub fn run(job: Job, estimated: Estimate) -> Outcome {
   floor = Floor.new(job, estimated.quantities.to_print)
   crew = floor.machines()
@@ -52,6 +57,7 @@ fn operate(machine: Machine) {
       :interrupted | :timed_out | :canceled | :malformed => batch.feed.sheets
     }
 
+    if tasks.is_canceled() { return Dispatch.finish_batch(batch.step, spoiled) }
     reorders = Dispatch.record(batch.step, spoiled)
     if not reorders.is_empty() { Progress.note(:topped_up(machine, batch, spoiled, reorders)) }
   }

@@ -119,3 +119,25 @@ test "a batch whose count is lost is written off and made again" {
     expect ran.finished == 900 and ran.usage.paper.sorted() == [1350, 1850]
   }
 }
+
+test "a run that's stopped writes off what's in the machines, and orders no more" {
+  sim.set_max_delay(0ms)
+  with Machines = StandIns.new(leaflet(), steady_shop(), 1, 1) {
+    // By then each press is on its second batch, and each folder on its first.
+    ran = tasks.limit_waits(17m, () => run(leaflet(), estimate.of(leaflet())))
+    expect ran.ending == :stopped and ran.finished == 0
+    expect ran.tallies.map(tally => (tally.used, tally.spoiled_printing, tally.spoiled_folding))
+      == [(1100, 700, 400), (1100, 700, 400)]
+    expect Progress.events.all(event => event is :set_up(_, _))
+  }
+}
+
+test "whenever a run is stopped, it has an outcome" (minutes: u8) {
+  with Machines = StandIns.new(leaflet(), steady_shop(), 1, 1) {
+    ran = simulate(only: [], () => {
+      tasks.limit_waits(1m * Int(minutes), () => run(leaflet(), estimate.of(leaflet())))
+    })
+
+    expect ran.ending == if ran.finished == 900 { :filled } else { :stopped }
+  }
+}
