@@ -39,9 +39,19 @@ fn numbered(stage: Stage, count: Int) -> List<Machine> {
   List.filled_by(count, at => Machine { stage, number: at + 1 })
 }
 
+// The most booklets that all of a section's paper could still make.
+spec fn paper_limit(job: Job, section: Section, binder: Station) -> Int {
+  top_ups.without_waste(job, section, binder, section.stock - section.ordered)
+}
+
 // The booklets to aim for. That's the order, unless some section lacks the paper for it, in which
 // case there's no use in topping up the others beyond what that one can make.
 fn Floor.goal(self) -> Int {
+  claim result <= @job.booklets
+  claim every section in @sections { result <= paper_limit(@job, section, @binder) }
+  claim result == @job.booklets
+    or any section in @sections { result == paper_limit(@job, section, @binder) }
+
   var goal: Int = @job.booklets
   for section in @sections {
     goal = min(goal, top_ups.best_case(@job, section, @binder, section.spare_paper()))
@@ -54,9 +64,8 @@ fn Floor.goal(self) -> Int {
 pub fn Floor.is_over(self) -> Bool {
   // The run ends short only if all the paper of some section couldn't make one more booklet.
   claim result
-    == (@binder.good == @job.booklets or any section in @sections {
-      top_ups.without_waste(@job, section, @binder, section.stock - section.ordered) == @binder.good
-    })
+    == (@binder.good == @job.booklets
+      or any section in @sections { paper_limit(@job, section, @binder) == @binder.good })
 
   @binder.good >= @goal()
 }
@@ -114,16 +123,53 @@ pub fn Floor.finish_batch(edit self, step: Step, spoiled: Int) {
 // Takes a count, and returns the top-ups that it led to.
 pub fn Floor.record(edit self, step: Step, spoiled: Int) -> List<Reorder> {
   @finish_batch(step, spoiled)
+  @review()
+}
+
+// Tops up each section that's short, and frees the machines that are done.
+fn Floor.review(edit self) -> List<Reorder> {
+  // A section is left alone if the sheets that it has, wherever they are, should fill the order.
+  claim every at, section in old @sections {
+    if top_ups.forecast(@job, section, @binder, 0) >= @job.booklets {
+      @sections[at].ordered == section.ordered
+    }
+  }
+
+  // Afterward there's nothing left to order, so the next review can only find a new shortage.
+  claim every section in @sections { top_ups.is_settled(@job, section, @binder, @goal()) }
+
   goal = @goal()
   var reorders = List<Reorder>()
-  for at, edit section in @sections {
-    if top_ups.apply(@job, edit section, @binder, goal) is some(top_up) {
-      reorders.push(Reorder { section: at, top_up })
+  for at in 0..@sections.size {
+    invariant @job == old @job and @binder == old @binder
+    invariant every i in 0..@sections.size {
+      @sections[i]
+        == if i < at {
+          reviewed(@job, (old @sections)[i], @binder, goal).0
+        } else {
+          (old @sections)[i]
+        }
     }
 
-    // This comes second, so that a run whose last batch fell short can still be extended.
-    section.release_machines()
+    (section, ordered) = reviewed(@job, @sections[at], @binder, goal)
+    @sections[at] = section
+    if ordered is some(top_up) { reorders.push(Reorder { section: at, top_up }) }
   }
 
   reorders
+}
+
+fn reviewed(job: Job, section: Section, binder: Station, goal: Int) -> (Section, TopUp?) {
+  require binder.fed <= section.folder.good
+  claim result.0.folder.good == section.folder.good
+  claim paper_limit(job, result.0, binder) <= paper_limit(job, section, binder)
+  claim if top_ups.forecast(job, section, binder, 0) >= goal { result.0.ordered == section.ordered }
+  claim top_ups.is_settled(job, result.0, binder, goal)
+
+  var next = section
+  top_up = top_ups.apply(job, edit next, binder, goal)
+
+  // This comes second, so that a run whose last batch fell short can still be extended.
+  next.release_machines()
+  (next, top_up)
 }

@@ -61,19 +61,22 @@ fn shortage(job: Job, section: Section, binder: Station, booklets: Int) -> Int {
   max(to_print - at_press, 0)
 }
 
+// There's nothing to order if there's no paper, or if the count is safe or, off the press,
+// possible.
+pub spec fn is_settled(job: Job, section: Section, binder: Station, goal: Int) -> Bool {
+  if section.ordered == section.stock { return true }
+  if section.press.machine is none and section.press.fed == section.ordered {
+    without_waste(job, section, binder, 0) >= goal
+  } else {
+    forecast(job, section, binder, 0) >= goal
+  }
+}
+
 // Extending a run is cheap, so that's done as soon as the forecast falls short of `goal`. Another
 // setup isn't, so it waits until the sheets in progress couldn't reach the goal with any luck.
 pub fn decide(job: Job, section: Section, binder: Station, goal: Int) -> TopUp? {
   require binder.fed <= section.folder.good
-
-  // It acts exactly when there's paper, and the count is threatened or, off the press, lost.
-  claim (result is not none)
-    == (section.ordered < section.stock
-      and if section.has_open_run() {
-        forecast(job, section, binder, 0) < goal
-      } else {
-        without_waste(job, section, binder, 0) < goal
-      })
+  claim (result is none) == is_settled(job, section, binder, goal)
 
   // A top-up covers the goal and the cushion if the paper allows, with not a sheet to spare.
   claim if result is some(top_up) {
