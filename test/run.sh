@@ -23,3 +23,58 @@ expect_text err 'no such file or folder'
 
 expect_exit 0 "$PROGRAM" --help
 expect_text out usage
+
+examples=$(dirname "$0")/../examples
+job=$examples/catalogue.json
+
+# Checks that each row of the sheets table adds up, and that its Bound column is $1.
+expect_balanced() {
+  tr -d , < out | awk -v bound="$1" '
+    /^Section/ { is_inside = 1; next }
+    /^Total/ { is_inside = 0 }
+    is_inside {
+      rows++
+      if ($(NF-5) != bound) bad = 1
+      if ($(NF-6) != $(NF-5) + $(NF-4) + $(NF-3) + $(NF-2) + $(NF-1) + $NF) bad = 1
+    }
+    END { exit bad || !rows }
+  ' || { echo "the sheets don't add up: $(cat out)"; exit 1; }
+}
+
+expect_exit 0 "$PROGRAM" estimate "$job"
+expect_text out '^Printing +5,560$'
+
+expect_exit 0 "$PROGRAM" run "$job" "$examples/good-day.json" --speed 36000
+expect_text out '^Press setups +255.00 +255.00 +0.00$'
+expect_balanced 5000
+
+expect_exit 0 "$PROGRAM" run "$job" "$examples/bad-day.json" --speed 36000
+expect_text err 'extending the run of cover'
+expect_text err 'paying for another setup to print [0-9]+ sheets of pages 1-16'
+expect_balanced 5000
+
+# At real speed, the presses are still setting up when the signal arrives.
+: > err
+"$PROGRAM" run "$job" "$examples/good-day.json" --speed 1 > out 2> err &
+running=$!
+for _ in $(seq 300); do
+  if grep -q 'sets up' err; then break; fi
+  sleep 0.1
+done
+kill -TERM "$running"
+code=0
+wait "$running" || code=$?
+[ "$code" = 143 ] || { echo "expected exit code 143 after SIGTERM, but got $code"; exit 1; }
+expect_text out 'the run was stopped'
+expect_balanced 0
+
+# The most sections, paper and machines that a job may have, at the highest prices.
+sections=$(seq 1000 | sed 's/.*/{"name":"s&","stock":100000000,"paper_per_thousand":100000}/' | paste -sd, -)
+terms='{"setup_sheets":100,"waste_percent":3,"setup_cost":100000,"cost_per_thousand":100000}'
+cat > largest.json <<END
+{"title":"Largest","booklets":90000000,"sections":[$sections],
+ "press":$terms,"folder":$terms,"binder":$terms,
+ "presses":100000000,"folders":100000000,"batch_size":20000000}
+END
+expect_exit 0 "$PROGRAM" run largest.json "$examples/good-day.json" --speed 100000000 --quiet
+expect_balanced 90000000
