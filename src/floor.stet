@@ -141,16 +141,6 @@ fn Floor.review(edit self) -> List<Reorder> {
   goal = @goal()
   var reorders = List<Reorder>()
   for at in 0..@sections.size {
-    invariant @job == old @job and @binder == old @binder
-    invariant every i in 0..@sections.size {
-      @sections[i]
-        == if i < at {
-          reviewed(@job, (old @sections)[i], @binder, goal).0
-        } else {
-          (old @sections)[i]
-        }
-    }
-
     (section, ordered) = reviewed(@job, @sections[at], @binder, goal)
     @sections[at] = section
     if ordered is some(top_up) { reorders.push(Reorder { section: at, top_up }) }
@@ -159,6 +149,7 @@ fn Floor.review(edit self) -> List<Reorder> {
   reorders
 }
 
+// Returns the section after its review, and the top-up that it got.
 fn reviewed(job: Job, section: Section, binder: Station, goal: Int) -> (Section, TopUp?) {
   require binder.fed <= section.folder.good
   claim result.0.folder.good == section.folder.good

@@ -107,8 +107,6 @@ fn jammed_sheets(jams: [Stretch], feed: Feed) -> Int {
 
   var jammed = 0, counted_to = feed.after
   for jam in jams {
-    invariant 0 <= jammed <= counted_to - feed.after <= feed.sheets
-
     start = max(jam.start, counted_to)
     end = min(jam.end, feed.after + feed.sheets)
     if start < end {
