@@ -6,6 +6,9 @@
   and the run ends short once that paper can't make another booklet.
 - **Will a customer take a few copies under or over?** The trade often allows it, but the spec
   doesn't say so. For now the order is exact, even if the last booklet costs another setup.
+- **Should the worker learn from the waste that it sees?** For now it forecasts the rest of a run at
+  the job's allowances, so one jam doesn't inflate every later top-up. But if waste stays above the
+  allowances, a section may take several setups. A larger cushion makes that rarer.
 
 ## Rules that must always hold
 1. There are never more finished booklets than good copies of the scarcest section.
@@ -14,4 +17,20 @@
 4. If waste stays within the allowances, the starting quantities are enough.
 5. Nobody pays for another setup while the run is still on the press, or while the sheets in
    progress could still make the count.
-6. The customer gets exactly the booklets ordered, unless the paper runs out.
+6. The customer gets exactly the booklets ordered, unless the paper runs out or the run is stopped.
+
+## Other rules
+- A job is refused if a section's stock is below its starting quantity.
+- A run that's on a press, or waiting for one, is extended as soon as the forecast falls short.
+- If one section lacks the paper for the order, the others are topped up only to the most that it
+  could still make, plus the cushion.
+- Free machines take sections in the job's order. A press keeps its section until the run ends, and
+  a folder until no more of it is coming. The binder is set up once.
+- A setup always spoils exactly its `setup_sheets`. Only the running waste varies.
+- No batch starts once the order is filled. Paper that never went into a press stays in stock, and
+  is neither paid for nor left over.
+- A booklet that's spoiled in binding spoils one sheet of every section.
+- A batch that's interrupted, or whose count never comes, is counted as spoiled.
+- Each section's paper, and each other line of the bill, is rounded to a cent, with halves going up.
+- So that totals can't overflow, a job has at most 1,000 sections, counts go up to 100,000,000,
+  prices to 100,000 and allowances to 99%. Prices and percentages have at most two decimal places.

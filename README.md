@@ -1,3 +1,72 @@
 # printrun
 
-Works out how many sheets a booklet order needs at each stage, allowing for spoilage.
+Drives a booklet order through printing, folding and binding. It works out starting quantities
+backward from the booklets ordered, and sends the sections through stand-in presses and folders in
+parallel. As counts arrive, it extends a run that's still on the press, or pays for another setup.
+Then it reports finished copies, leftovers and cost against the estimate.
+
+## Running it
+
+`stet build` writes the program to tmp/main.
+
+    tmp/main estimate examples/catalogue.json
+    tmp/main run examples/catalogue.json examples/good-day.json
+    tmp/main run examples/catalogue.json examples/bad-day.json --seed 7 --speed 20000
+
+The report goes to standard output. Setups and top-ups go to standard error as they happen, unless
+you pass `--quiet`:
+
+    press 1 spoiled 182 of 250 (cover)
+      extending the run of cover by 185 sheets
+    folder 2 spoiled 191 of 250 (pages 1-16)
+      paying for another setup to print 352 sheets of pages 1-16
+
+The machines run an hour's work in a second, or `--speed` times as fast as real ones. `--seed` picks
+the waste. The machines really do race, so two runs with one seed can still differ, most of all at
+high speeds. Ctrl-C stops a run, which still reports.
+
+The exit code is 0 if the order was filled, 1 if the paper ran out, 2 for bad input, and 3 if the
+report couldn't be written.
+
+## The files
+
+Both are JSON, as in examples/. A **job** is what the estimator knows:
+
+| Field | Meaning |
+|-|-|
+| `title`, `booklets` | The order. |
+| `sections` | Each has a `name`, its `stock` of paper in sheets, and a price, `paper_per_thousand`. One sheet makes one copy of a section. |
+| `press`, `folder`, `binder` | Each has the `setup_sheets` that a setup spoils, the `waste_percent` allowed after that, a `setup_cost`, and a `cost_per_thousand` fed in. The binder counts in sets, which have one sheet of each section. |
+| `presses`, `folders` | How many there are (1 by default). There's one binder. |
+| `batch_size` | The most sheets between two counts (250 by default). |
+| `cushion` | How many booklets over the order a top-up aims for (0 by default). A few dozen make for fewer top-ups. |
+
+A **shop** is what really happens, which the worker learns only from the counts:
+
+| Field | Meaning |
+|-|-|
+| `press`, `folder`, `binder` | Each has `setup_minutes` and `sheets_per_hour`, and loses from `min_waste_percent` to `max_waste_percent` of each batch. |
+| `jams` | Optional. Each `spoils` that many sheets in a row at a `stage`, from sheet number `at`, counting setup sheets. It names a `section` unless it's in the binder. |
+
+## What's proved
+
+These hold for any job, any waste and any order of counts:
+
+- There are never more finished booklets than good copies of the scarcest section, or than were
+  ordered.
+- One shortage is never ordered twice. A section gets no top-up if its sheets, wherever they are,
+  should fill the order at the allowed waste. A top-up is the fewest sheets that cover the shortage
+  and the cushion, as far as the paper goes, and after it there's nothing left to order.
+- A top-up takes another setup only if the run has left the press, and the sheets in progress
+  couldn't make the count even with no more running waste.
+- In the tally behind the report, every sheet that went into a press is bound, spoiled or left over.
+- The starting quantity is the smallest that fills the order if each stage wastes its allowance.
+- A run counts as over just when the order is filled, or all the paper of some section couldn't make
+  one more booklet.
+
+**Checked at run time:** each count is within its batch, and the machines are empty before the tally
+is made.
+
+**Only tested:** that a run always reaches its end, that the tally matches what the machines were
+given, that waste within the allowances in every batch needs no top-up, and that the machines work
+at the same time. So are the costs, the report's text, the stand-ins and Ctrl-C.
