@@ -1,6 +1,6 @@
 // The state of a whole order. It hands each free machine its next batch, and acts on each count.
 // It never waits, so its rules hold in whatever order the machines finish.
-import ./job { Job, Quantity, Stage }
+import ./job { Job, Stage }
 import ./section { Section }
 import ./station { Feed, Station }
 import ./top_ups { TopUp }
@@ -107,7 +107,7 @@ fn Floor.start_folding(edit self, folder: Int) -> Batch? {
 fn Floor.start_binding(edit self, binder: Int) -> Batch? {
   scarcest = @sections.min_by(section => section.folder.good) else panic("a job has a section")
   sets = scarcest.folder.good - @binder.fed
-  limit = Quantity.of(min(@job.batch_size, @job.booklets - @binder.good)) else return none
+  limit = min(@job.batch_size, @job.booklets - @binder.good)
   Batch { step: :bind, feed: try @binder.start(@job.binder, binder, sets, limit) }
 }
 

@@ -144,3 +144,12 @@ test "a shop that makes no sense is refused" with scenarios {
       == refusal(`shop: "press": min_waste_percent is above max_waste_percent`)
   })
 }
+
+test "a wrong option and a lost report have exit codes of their own" with scenarios {
+  with_tool(() => {
+    expect run_command("run job shop --speed 0").exit_code == 2
+    process = start_command("run job shop")
+    process.close_output()
+    expect process.wait_for_exit(1m) == 3
+  })
+}

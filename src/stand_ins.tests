@@ -48,6 +48,13 @@ test "jams spoil just their own sheets, even if they overlap" (
   expect stand_ins.spoiled_in(batch(each(:fold(0), :bind), after, sheets)) == 0
 }
 
+test "a jam in the binder spoils whole sets, across batches" {
+  shop = steady_shop([Jam { stage: :binder, at: 91, spoils: 30 }])
+  stand_ins = StandIns.new(leaflet(), shop, 1, 1)
+  expect stand_ins.spoiled_in(batch(:bind, 0, 100)) == 10
+  expect stand_ins.spoiled_in(batch(:bind, 100, 100)) == 20
+}
+
 test "a jam has to name one of the job's sections" {
   shop = steady_shop([Jam { stage: :press, section: "index", at: 1, spoils: 1 }])
   expect StandIns.new(leaflet(), shop, 1, 1) fails UnknownSection { name: "index" }
