@@ -23,6 +23,15 @@ pub type Floor {
   claim every section in @sections { @binder.good <= @binder.fed <= section.folder.good }
   claim @binder.good + @binder.running <= @job.booklets
 
+  // One shortage is never ordered twice. Whatever a method adds to a section's order, it's just
+  // what the section lacked, counting all its sheets in progress and all its earlier top-ups.
+  claim every pub method {
+    @job == old @job and every at, section in @sections {
+      added = section.ordered - (old @sections)[at].ordered
+      added == 0 or top_ups.was_needed(@job, section, @binder, @goal(), added)
+    }
+  }
+
 pub fn Floor.new(job: Job, starting_quantity: Int) -> Floor {
   sections = job.sections.map(section => Section.new(section.stock, starting_quantity))
   Floor { job, sections, binder: Station.new() }
@@ -122,8 +131,20 @@ pub fn Floor.finish_batch(edit self, step: Step, spoiled: Int) {
 
 // Takes a count, and returns the top-ups that it led to.
 pub fn Floor.record(edit self, step: Step, spoiled: Int) -> List<Reorder> {
+  // Afterward there's nothing left to order, so the next count can only find a new shortage.
+  claim every section in @sections { top_ups.is_settled(@job, section, @binder, @goal()) }
+
+  // The top-ups that it reports are the ones that it ordered.
+  claim every at, section in @sections {
+    section.ordered == (old @sections)[at].ordered + sheets_for(result, at)
+  }
+
   @finish_batch(step, spoiled)
   @review()
+}
+
+spec fn sheets_for(reorders: [Reorder], section: Int) -> Int {
+  reorders.sum(reorder => if reorder.section == section { reorder.top_up.sheets } else { 0 })
 }
 
 // Tops up each section that's short, and frees the machines that are done.
@@ -135,8 +156,14 @@ fn Floor.review(edit self) -> List<Reorder> {
     }
   }
 
-  // Afterward there's nothing left to order, so the next review can only find a new shortage.
+  // Freeing machines doesn't move the goal, so each top-up is judged by the one that it aimed for.
+  claim @goal() == old @goal()
   claim every section in @sections { top_ups.is_settled(@job, section, @binder, @goal()) }
+  claim every at, section in @sections {
+    added = section.ordered - (old @sections)[at].ordered
+    added == sheets_for(result, at)
+      and (added == 0 or top_ups.was_needed(@job, section, @binder, @goal(), added))
+  }
 
   goal = @goal()
   var reorders = List<Reorder>()
@@ -156,6 +183,11 @@ fn reviewed(job: Job, section: Section, binder: Station, goal: Int) -> (Section,
   claim paper_limit(job, result.0, binder) <= paper_limit(job, section, binder)
   claim if top_ups.forecast(job, section, binder, 0) >= goal { result.0.ordered == section.ordered }
   claim top_ups.is_settled(job, result.0, binder, goal)
+  claim if goal <= paper_limit(job, section, binder) { goal <= paper_limit(job, result.0, binder) }
+  claim result.0.ordered == section.ordered + (result.1?.sheets else 0)
+  claim if result.1 is some(top_up) {
+    top_ups.was_needed(job, result.0, binder, goal, top_up.sheets)
+  }
 
   var next = section
   top_up = top_ups.apply(job, edit next, binder, goal)

@@ -72,6 +72,23 @@ pub spec fn is_settled(job: Job, section: Section, binder: Station, goal: Int) -
   }
 }
 
+// Whether the last `sheets` that a section ordered were all needed, and were enough. Without them
+// it would fall short of `goal`, and with them it just reaches the cushion, or the end of its
+// paper.
+pub spec fn was_needed(
+  job: Job,
+  section: Section,
+  binder: Station,
+  goal: Int,
+  sheets: Int,
+) -> Bool {
+  sheets > 0
+    and forecast(job, section, binder, -sheets) < goal
+    and forecast(job, section, binder, -1) < goal + job.cushion
+    and (forecast(job, section, binder, 0) >= goal + job.cushion
+      or section.ordered == section.stock)
+}
+
 // Extending a run is cheap, so that's done as soon as the forecast falls short of `goal`. Another
 // setup isn't, so it waits until the sheets in progress couldn't reach the goal with any luck.
 pub fn decide(job: Job, section: Section, binder: Station, goal: Int) -> TopUp? {
