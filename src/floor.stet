@@ -25,14 +25,36 @@ pub type Floor {
 
   // One shortage is never ordered twice. Whatever a method adds to a section's order, it's just
   // what the section lacked, counting all its sheets in progress and all its earlier top-ups.
-  claim every pub method {
+  claim every method {
     @job == old @job and every at, section in @sections {
       added = section.ordered - (old @sections)[at].ordered
       added == 0 or top_ups.was_needed(@job, section, @binder, @goal(), added)
     }
   }
 
+  // A section gets another run, and so another setup, only if its last has left the press, and the
+  // sheets that it already had couldn't make the count with any luck.
+  claim every method {
+    every at, section in @sections {
+      before = (old @sections)[at]
+      section.runs() == before.runs()
+        or (section.runs() == before.runs() + 1
+          and before.press.machine is none
+          and before.press.fed == before.ordered
+          and top_ups.without_waste(@job, section, @binder, before.ordered - section.ordered)
+            < @goal())
+    }
+  }
+
+  // The binder is set up once.
+  claim @binder.setups == if @binder.machine is none { 0 } else { 1 }
+
 pub fn Floor.new(job: Job, starting_quantity: Int) -> Floor {
+  require starting_quantity > 0
+  claim every section in result.sections {
+    section.ordered == starting_quantity and section.runs() == 1
+  }
+
   sections = job.sections.map(section => Section.new(section.stock, starting_quantity))
   Floor { job, sections, binder: Station.new() }
 }
@@ -134,9 +156,10 @@ pub fn Floor.record(edit self, step: Step, spoiled: Int) -> List<Reorder> {
   // Afterward there's nothing left to order, so the next count can only find a new shortage.
   claim every section in @sections { top_ups.is_settled(@job, section, @binder, @goal()) }
 
-  // The top-ups that it reports are the ones that it ordered.
+  // The top-ups that it reports are the ones that it ordered, and add a run just if they say so.
   claim every at, section in @sections {
     section.ordered == (old @sections)[at].ordered + sheets_for(result, at)
+      and section.runs() == (old @sections)[at].runs() + setups_for(result, at)
   }
 
   @finish_batch(step, spoiled)
@@ -145,6 +168,10 @@ pub fn Floor.record(edit self, step: Step, spoiled: Int) -> List<Reorder> {
 
 spec fn sheets_for(reorders: [Reorder], section: Int) -> Int {
   reorders.sum(reorder => if reorder.section == section { reorder.top_up.sheets } else { 0 })
+}
+
+spec fn setups_for(reorders: [Reorder], section: Int) -> Int {
+  reorders.count(reorder => reorder.section == section and reorder.top_up.kind is :new_setup)
 }
 
 // Tops up each section that's short, and frees the machines that are done.
@@ -160,9 +187,8 @@ fn Floor.review(edit self) -> List<Reorder> {
   claim @goal() == old @goal()
   claim every section in @sections { top_ups.is_settled(@job, section, @binder, @goal()) }
   claim every at, section in @sections {
-    added = section.ordered - (old @sections)[at].ordered
-    added == sheets_for(result, at)
-      and (added == 0 or top_ups.was_needed(@job, section, @binder, @goal(), added))
+    section.ordered == (old @sections)[at].ordered + sheets_for(result, at)
+      and section.runs() == (old @sections)[at].runs() + setups_for(result, at)
   }
 
   goal = @goal()
@@ -185,8 +211,11 @@ fn reviewed(job: Job, section: Section, binder: Station, goal: Int) -> (Section,
   claim top_ups.is_settled(job, result.0, binder, goal)
   claim if goal <= paper_limit(job, section, binder) { goal <= paper_limit(job, result.0, binder) }
   claim result.0.ordered == section.ordered + (result.1?.sheets else 0)
+  claim result.0.runs() == section.runs() + if result.1?.kind == :new_setup { 1 } else { 0 }
   claim if result.1 is some(top_up) {
     top_ups.was_needed(job, result.0, binder, goal, top_up.sheets)
+      and (top_up.kind is :extend_run
+        or top_ups.without_waste(job, result.0, binder, -top_up.sheets) < goal)
   }
 
   var next = section

@@ -11,6 +11,12 @@ pub type Section {
   claim @press.fed <= @ordered <= @stock
   claim @folder.fed <= @press.good
 
+  // A folder is set up at most once for each press setup, since it waits for the whole run.
+  claim @folder.setups <= @press.setups
+  claim if @folder.machine is none and (@press.machine is not none or @folder.fed < @press.good) {
+    @folder.setups < @press.setups
+  }
+
 pub fn Section.new(stock: Sheets, starting_quantity: Int) -> Section {
   require 0 <= starting_quantity <= stock
 
@@ -25,6 +31,11 @@ pub fn Section.unfolded(self) -> Int { @press.good - @folder.fed }
 
 // Whether a run is on a press or waiting for one, so that more sheets need no further setup.
 pub fn Section.has_open_run(self) -> Bool { @press.machine is not none or @unprinted() > 0 }
+
+// The press setups that have been made, and one more if a run is waiting for a press.
+pub spec fn Section.runs(self) -> Int {
+  @press.setups + if @press.machine is none and @press.fed < @ordered { 1 } else { 0 }
+}
 
 pub fn Section.order(edit self, sheets: Int) {
   require 0 <= sheets <= @spare_paper()

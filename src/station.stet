@@ -39,7 +39,9 @@ pub fn Station.start(
   claim old @fed <= @fed <= old @fed + max(waiting, 0)
   claim @good == old @good
   claim if result is some(feed) {
-    1 <= feed.sheets <= limit and feed.sheets == @running
+    1 <= feed.sheets <= limit
+      and feed.sheets == @running
+      and @setups == old @setups + if feed.begins_with_setup { 1 } else { 0 }
   } else {
     self == old self
   }
