@@ -12,6 +12,12 @@ pub data Line { label: Text, amount: Money }
 // Every bill has the same lines in the same order, and ends with their total.
 pub fn bill(job: Job, usage: Usage) -> List<Line> {
   require usage.paper.size == job.sections.size
+  claim result.size == 8 and result[7].amount.units == result[..7].sum(line => line.amount.units)
+
+  // Each setup is billed once, at its own stage's price.
+  claim result[1].amount.units == usage.press.setups * job.press.setup_cost.units
+  claim result[3].amount.units == usage.folder.setups * job.folder.setup_cost.units
+  claim result[5].amount.units == usage.binder.setups * job.binder.setup_cost.units
 
   var paper: Money = 0
   for at, section in job.sections {

@@ -37,6 +37,22 @@ pub fn of(floor: Floor) -> Outcome {
       and result.tallies[at].bound == result.finished <= section.folder.good
   }
 
+  // Each column of a tally is that stage's own count.
+  claim every at, section in floor.sections {
+    tally = result.tallies[at]
+    tally.spoiled_printing == section.press.spoiled
+      and tally.spoiled_folding == section.folder.spoiled
+      and tally.spoiled_binding == floor.binder.spoiled
+      and tally.left_flat == section.press.good - section.folder.fed
+  }
+
+  // The setups and the work that are paid for are the ones that were counted.
+  claim result.usage.press.setups == floor.sections.sum(section => section.press.setups)
+  claim result.usage.press.fed == floor.sections.sum(section => section.press.fed)
+  claim result.usage.folder.setups == floor.sections.sum(section => section.folder.setups)
+  claim result.usage.folder.fed == floor.sections.sum(section => section.folder.fed)
+  claim result.usage.binder == Work { setups: floor.binder.setups, fed: floor.binder.fed }
+
   usage = Usage {
     paper: floor.sections.map(section => section.press.fed),
     press: work_of(floor.sections.map(section => section.press)),

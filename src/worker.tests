@@ -112,6 +112,34 @@ test "the outcome matches the piles on the shop floor" (small: SmallJob, seed: I
   }
 }
 
+fn work_done(stage: job.Stage, terms: job.Terms) -> Work {
+  batches = Machines.run.calls.map(call => call.args.batch).filter(batch => match batch.step {
+    :print(_) => stage is :press
+    :fold(_) => stage is :folder
+    :bind => stage is :binder
+  })
+
+  Work {
+    setups: batches.count(batch => batch.feed.begins_with_setup),
+    fed: batches.sum(batch => sheets_taken(terms, batch)),
+  }
+}
+
+test "the bill is for what the machines did, and each setup was announced" (
+  small: SmallJob,
+  seed: Int,
+) {
+  job = small.job()
+  with Machines = Piles.new(job, seed) {
+    usage = simulate(only: [], () => run(job, estimate.of(job))).usage
+    expect usage.press == work_done(:press, job.press)
+    expect usage.folder == work_done(:folder, job.folder)
+    expect usage.binder == work_done(:binder, job.binder)
+    expect Progress.events.count(event => event is :set_up(_, _))
+      == usage.press.setups + usage.folder.setups + usage.binder.setups
+  }
+}
+
 test "a batch whose count is lost is written off and made again" {
   with Machines = StandIns.new(leaflet(), steady_shop(), 1, 1) {
     Machines.run.answer_next(each(:interrupted, :timed_out, :malformed))
