@@ -128,6 +128,26 @@ test "Ctrl-C stops the run, which still reports" with scenarios {
   })
 }
 
+test "sheets that were printed and never folded are reported as left flat" with scenarios {
+  with_tool(() => {
+    // The one folder is on the cover, so the text's first 400 good sheets are still waiting for it.
+    write_file("job", json.encode(Job { ..leaflet(), folders: 1 }))
+    write_file("shop", json.encode(steady_shop()))
+    process = start_command("run job shop --speed 1")
+    _ = tasks.sleep(17m)
+    process.signal(:int)
+    expect process.wait_for_exit(1s) == 130
+    expected = """
+                  Sheets  Sheets          Spoiled  Spoiled  Spoiled  Left    Left
+      Section  estimated    used  Bound  printing  folding  binding  flat  folded
+      cover        1,350   1,100      0       700      400        0     0       0
+      text         1,350   1,100      0       700        0        0   400       0
+      Total        2,700   2,200      0     1,400      400        0   400       0
+      """
+    expect process.stdout().contains(expected)
+  })
+}
+
 fn run_in(shop: Str) -> CommandResult {
   write_file("shop", shop)
   run_command("run job shop")

@@ -55,6 +55,9 @@ fn sheets_table(job: Job, estimated: Estimate, outcome: Outcome) -> Text {
 }
 
 fn sheet_counts(estimated: Int, tally: Tally) -> [Int; 8] {
+  // The sheets used are the sum of the columns that follow.
+  claim result[1] == tally.used == result[2..].sum()
+
   [
     estimated,
     tally.used,
