@@ -61,13 +61,36 @@ pub fn Floor.new(job: Job, starting_quantity: Int) -> Floor {
 
 // A section is on one machine of a kind at a time, so any beyond one for each would stand idle.
 pub fn Floor.machines(self) -> List<Machine> {
+  claim every machine: Machine {
+    result.has(machine) == @has_machine(machine.stage, machine.number)
+  }
+
   numbered(:press, min(@job.presses, @sections.size))
     + numbered(:folder, min(@job.folders, @sections.size))
     + numbered(:binder, 1)
 }
 
+spec fn Floor.has_machine(self, stage: Stage, number: Int) -> Bool {
+  1 <= number <= @sections.size and match stage {
+    :press => number <= @job.presses
+    :folder => number <= @job.folders
+    :binder => number == 1
+  }
+}
+
 fn numbered(stage: Stage, count: Int) -> List<Machine> {
-  List.filled_by(count, at => Machine { stage, number: at + 1 })
+  claim every machine: Machine {
+    result.has(machine) == (machine.stage == stage and 1 <= machine.number <= count)
+  }
+
+  machines = List.filled_by(count, at => Machine { stage, number: at + 1 })
+  prove every machine: Machine {
+    if machine.stage == stage and 1 <= machine.number <= count {
+      machines[machine.number - 1] == machine
+    }
+  }
+
+  machines
 }
 
 // The most booklets that all of a section's paper could still make.

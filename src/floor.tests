@@ -117,3 +117,11 @@ test "each press takes a section of its own" {
   expect floor.machines().filter_map(machine => floor.start_batch(machine)?.step)
     == [Step.print(0), :print(1)]
 }
+
+test "the job says how many presses there are, and how many folders" {
+  presses = each(1, 2)
+  folders = each(1, 2)
+  stages = Floor.new(Job { ..leaflet(), presses, folders }, 1350).machines().map(each => each.stage)
+  expect stages
+    == List.filled(presses, Stage.press) + List.filled(folders, Stage.folder) + [Stage.binder]
+}

@@ -3,7 +3,7 @@ import json
 import tasks
 import server/scenarios { CommandResult, run_command, start_command, write_file }
 import ./samples { leaflet, steady_shop, wasting }
-import ./stand_ins { Jam }
+import ./stand_ins { Behavior, Jam }
 
 fn with_tool(scene: fn()) {
   // The press makes up for its jam. The folder's comes after the run has left the press.
@@ -171,5 +171,37 @@ test "a wrong option and a lost report have exit codes of their own" with scenar
     process = start_command("run job shop")
     process.close_output()
     expect process.wait_for_exit(1m) == 3
+  })
+}
+
+// A shop whose waste varies, so that a report shows the seed and the size of the batches.
+fn unsteady_shop() -> Text {
+  json.encode(Shop { press: wasting(10, 40), folder: wasting(0, 9), binder: wasting(0, 9) })
+}
+
+test "the seed picks the waste, and is 1 by default" with scenarios {
+  with_tool(() => {
+    write_file("shop", unsteady_shop())
+    reports =
+      ["1", "2", "-1"].map(seed => run_command("run job shop --speed 1 --seed={seed}").stdout)
+    expect Set.of(reports).size == 3
+    expect run_command("run job shop --speed 1 --seed 2").stdout == reports[1]
+    expect run_command("run job shop --speed 1").stdout == reports[0]
+  })
+}
+
+fn time_to_run(options: Str) -> Duration {
+  start = Clock.monotonic()
+  expect run_command("run job shop {options}").exit_code == 0
+  Clock.monotonic() - start
+}
+
+test "the machines run an hour's work in a second, unless a speed is given" with scenarios {
+  with_tool(() => {
+    // Three setups of an hour each follow one another, and the sheets themselves take no time.
+    quick = Behavior { ..wasting(0, 0), setup_minutes: 60, sheets_per_hour: 100_000_000 }
+    write_file("shop", json.encode(Shop { press: quick, folder: quick, binder: quick }))
+    expect time_to_run("").seconds() == 3
+    expect time_to_run("--speed 60").seconds() == 180
   })
 }
