@@ -25,11 +25,13 @@ pub type Ending = filled | out_of_paper | stopped
 // `tallies` is in the order of the job's sections.
 pub data Outcome { ending: Ending, finished: Int, tallies: List<Tally>, usage: Usage }
 
-pub fn of(floor: Floor) -> Outcome {
+pub fn of(floor: Floor, was_stopped: Bool) -> Outcome {
   require floor.binder.running == 0
   require floor.sections.all(section => section.press.running == 0 and section.folder.running == 0)
   claim result.finished == floor.binder.good and result.tallies.size == floor.sections.size
   claim (result.ending is :filled) == (result.finished == floor.job.booklets)
+  claim if result.ending is :out_of_paper { floor.is_over() and not was_stopped }
+  claim if result.ending is :stopped { was_stopped or not floor.is_over() }
 
   // The sheets that are accounted for are the ones that went into a press, and that are paid for.
   claim every at, section in floor.sections {
@@ -61,12 +63,13 @@ pub fn of(floor: Floor) -> Outcome {
   }
 
   tallies = floor.sections.map(section => tally(section, floor.binder))
-  Outcome { ending: ending_of(floor), finished: floor.binder.good, tallies, usage }
+  Outcome { ending: ending_of(floor, was_stopped), finished: floor.binder.good, tallies, usage }
 }
 
-fn ending_of(floor: Floor) -> Ending {
+// A stop writes off the batches that were running. That can use up the paper, but isn't the reason.
+fn ending_of(floor: Floor, was_stopped: Bool) -> Ending {
   if floor.binder.good == floor.job.booklets { return :filled }
-  if floor.is_over() { :out_of_paper } else { :stopped }
+  if floor.is_over() and not was_stopped { :out_of_paper } else { :stopped }
 }
 
 fn tally(section: Section, binder: Station) -> Tally {

@@ -36,7 +36,7 @@ fn Dispatcher.finish_batch(edit self, step: Step, spoiled: Int) {
   @floor.finish_batch(step, spoiled)
 }
 
-fn Dispatcher.outcome(self) -> Outcome { outcome.of(@floor) }
+fn Dispatcher.outcome(self, was_stopped: Bool) -> Outcome { outcome.of(@floor, was_stopped) }
 
 // If it's canceled, it stops the machines, and still accounts for every sheet.
 pub fn run(job: Job, estimated: Estimate) -> Outcome {
@@ -44,7 +44,7 @@ pub fn run(job: Job, estimated: Estimate) -> Outcome {
   crew = floor.machines()
   with Dispatch = Dispatcher { floor } {
     tasks.each_index(crew.size, at => operate(crew[at]))
-    Dispatch.outcome()
+    Dispatch.outcome(was_stopped: tasks.is_canceled())
   }
 }
 

@@ -160,6 +160,15 @@ test "a run that's stopped writes off what's in the machines, and orders no more
   }
 }
 
+test "a run that's stopped says so, even if the batches written off had the last of the paper" {
+  job = Job { ..leaflet(stock: 1350), batch_size: 2000 }
+  with Machines = StandIns.new(job, steady_shop(), 1, 1) {
+    ran = tasks.limit_waits(1m, () => run(job, estimate.of(job)))
+    expect ran.tallies.all(tally => tally.spoiled_printing == 1350)
+    expect ran.ending == :stopped
+  }
+}
+
 test "whenever a run is stopped, it has an outcome" (minutes: u8) {
   with Machines = StandIns.new(leaflet(), steady_shop(), 1, 1) {
     ran = simulate(only: [], () => {
