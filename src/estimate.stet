@@ -50,6 +50,9 @@ pub data Estimate { quantities: Quantities, usage: Usage }
 pub data TooLittlePaper { section: Text, stock: Sheets, needed: Int }
 
 pub fn of(job: Job) -> Estimate {
+  claim fails == job.sections.any(section => expected_booklets(job, section.stock) < job.booklets)
+  claim if succeeds { result.quantities == starting_quantities(job) }
+
   quantities = starting_quantities(job)
   for section in job.sections {
     if section.stock < quantities.to_print {

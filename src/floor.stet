@@ -1,6 +1,7 @@
 // The state of a whole order. It hands each free machine its next batch, and acts on each count.
 // It never waits, so its rules hold in whatever order the machines finish.
-import ./job { Job, Stage }
+import ./estimate
+import ./job { Job, Stage, Terms, whole }
 import ./section { Section }
 import ./station { Feed, Station }
 import ./top_ups { TopUp }
@@ -46,13 +47,22 @@ pub type Floor {
     }
   }
 
+  // Only a count can make a section look short. Moving its sheets into a machine can't.
+  claim every method except [finish_batch, record, review] {
+    every at, section in @sections {
+      @forecast(section) == (old self).forecast((old @sections)[at])
+    }
+  }
+
   // The binder is set up once.
   claim @binder.setups == if @binder.machine is none { 0 } else { 1 }
 
 pub fn Floor.new(job: Job, starting_quantity: Int) -> Floor {
   require starting_quantity > 0
   claim every section in result.sections {
-    section.ordered == starting_quantity and section.runs() == 1
+    section.ordered == starting_quantity
+      and section.runs() == 1
+      and result.forecast(section) == estimate.expected_booklets(job, starting_quantity)
   }
 
   sections = job.sections.map(section => Section.new(section.stock, starting_quantity))
@@ -93,6 +103,11 @@ fn numbered(stage: Stage, count: Int) -> List<Machine> {
   machines
 }
 
+// The booklets that a section should make if waste from now on matched the allowances.
+spec fn Floor.forecast(self, section: Section) -> Int {
+  top_ups.forecast(@job, section, @binder, 0)
+}
+
 // The most booklets that all of a section's paper could still make.
 spec fn paper_limit(job: Job, section: Section, binder: Station) -> Int {
   top_ups.without_waste(job, section, binder, section.stock - section.ordered)
@@ -120,6 +135,10 @@ pub fn Floor.is_over(self) -> Bool {
   claim result
     == (@binder.good == @job.booklets
       or any section in @sections { paper_limit(@job, section, @binder) == @binder.good })
+
+  claim if result and every section in @sections { @forecast(section) >= @job.booklets } {
+    @binder.good == @job.booklets
+  }
 
   @binder.good >= @goal()
 }
@@ -165,8 +184,29 @@ fn Floor.start_binding(edit self, binder: Int) -> Batch? {
   Batch { step: :bind, feed: try @binder.start(@job.binder, binder, sets, limit) }
 }
 
+// Whether a count is within the allowance on its own batch, with no rounding up.
+spec fn Floor.is_allowed(self, step: Step, spoiled: Int) -> Bool {
+  match step {
+    :print(at) =>
+      @sections.get(at) is some(section) and is_within(@job.press, section.press, spoiled)
+    :fold(at) =>
+      @sections.get(at) is some(section) and is_within(@job.folder, section.folder, spoiled)
+    :bind => is_within(@job.binder, @binder, spoiled)
+  }
+}
+
+spec fn is_within(terms: Terms, station: Station, spoiled: Int) -> Bool {
+  spoiled * whole <= station.running * terms.waste_percent.units
+}
+
 // Takes the count of the batch that's running for `step`, and orders nothing.
 pub fn Floor.finish_batch(edit self, step: Step, spoiled: Int) {
+  claim if (old self).is_allowed(step, spoiled) {
+    every at, section in @sections {
+      @forecast(section) >= (old self).forecast((old @sections)[at])
+    }
+  }
+
   match step {
     :print(at) => @sections[at].finish_printing(spoiled)
     :fold(at) => @sections[at].finish_folding(spoiled)
@@ -185,6 +225,15 @@ pub fn Floor.record(edit self, step: Step, spoiled: Int) -> List<Reorder> {
       and section.runs() == (old @sections)[at].runs() + setups_for(result, at)
   }
 
+  // After a count within its allowance, a section that had enough still has, and gets no top-up.
+  claim if (old self).is_allowed(step, spoiled) {
+    every at, section in old @sections {
+      if (old self).forecast(section) >= @job.booklets {
+        @sections[at].ordered == section.ordered and @forecast(@sections[at]) >= @job.booklets
+      }
+    }
+  }
+
   @finish_batch(step, spoiled)
   @review()
 }
@@ -201,8 +250,8 @@ spec fn setups_for(reorders: [Reorder], section: Int) -> Int {
 fn Floor.review(edit self) -> List<Reorder> {
   // A section is left alone if the sheets that it has, wherever they are, should fill the order.
   claim every at, section in old @sections {
-    if top_ups.forecast(@job, section, @binder, 0) >= @job.booklets {
-      @sections[at].ordered == section.ordered
+    if @forecast(section) >= @job.booklets {
+      @sections[at].ordered == section.ordered and @forecast(@sections[at]) >= @job.booklets
     }
   }
 
@@ -230,7 +279,11 @@ fn reviewed(job: Job, section: Section, binder: Station, goal: Int) -> (Section,
   require binder.fed <= section.folder.good
   claim result.0.folder.good == section.folder.good
   claim paper_limit(job, result.0, binder) <= paper_limit(job, section, binder)
-  claim if top_ups.forecast(job, section, binder, 0) >= goal { result.0.ordered == section.ordered }
+  claim if top_ups.forecast(job, section, binder, 0) >= goal {
+    result.0.ordered == section.ordered
+      and top_ups.forecast(job, result.0, binder, 0) == top_ups.forecast(job, section, binder, 0)
+  }
+
   claim top_ups.is_settled(job, result.0, binder, goal)
   claim if goal <= paper_limit(job, section, binder) { goal <= paper_limit(job, result.0, binder) }
   claim result.0.ordered == section.ordered + (result.1?.sheets else 0)
