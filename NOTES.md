@@ -14,7 +14,9 @@
 1. There are never more finished booklets than good copies of the scarcest section.
 2. One shortage is never ordered twice: a top-up takes account of every sheet in progress.
 3. Every sheet ends up counted as bound, spoiled or left over.
-4. If waste stays within the allowances, the starting quantities are enough.
+4. If waste stays within the allowances, the starting quantities are enough. If every batch is within
+   its own allowance, nothing is topped up. That goes by the sheets counted, with no rounding up: 3%
+   of 250 allows 7. A stand-in that's set to 3% spoils 7 or 8, so it doesn't always stay within 3%.
 5. Nobody pays for another setup while the run is still on the press, or while the sheets in
    progress could still make the count.
 6. The customer gets exactly the booklets ordered, unless the paper runs out or the run is stopped.

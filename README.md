@@ -45,8 +45,12 @@ A **shop** is what really happens, which the worker learns only from the counts:
 
 | Field | Meaning |
 |-|-|
-| `press`, `folder`, `binder` | Each has `setup_minutes` and `sheets_per_hour`, and loses from `min_waste_percent` to `max_waste_percent` of each batch. |
+| `press`, `folder`, `binder` | Each has `setup_minutes` and `sheets_per_hour`, and draws a rate for each batch from `min_waste_percent` to `max_waste_percent`. |
 | `jams` | Optional. Each `spoils` that many sheets in a row at a `stage`, from sheet number `at`, counting setup sheets. It names a `section` unless it's in the binder. |
+
+A batch's loss is rounded up or down by chance to whole sheets, so it can be outside the range by
+less than a sheet: at 3%, a stand-in spoils 7 or 8 of 250. Eight is over a 3% allowance, so a shop
+whose rates equal the job's allowances will often need a top-up.
 
 ## What's proved
 

@@ -93,6 +93,14 @@ test "one jam is ordered once, in whatever order the counts arrive" (seed: Int) 
   expect played.floor.binder.good == 900
 }
 
+test "an allowance isn't rounded up: 3% of 250 covers 7 sheets, and 8 can take a top-up" (
+  seed: Int,
+) {
+  job = Job { ..leaflet(booklets: 870), press: samples.terms(100, 3), batch_size: 250 }
+  expect play_with_jam(job, seed, :print(0), 100, 0).reorders.is_empty()
+  expect play_with_jam(job, seed, :print(0), 100, 1).reorders == [reorder(0, :extend_run, 1)]
+}
+
 test "a shortfall in a run's last batch extends it" (seed: Int) {
   expect play_with_jam(leaflet(), seed, :print(0), 1100, 80).reorders
     == [reorder(0, :extend_run, 100)]

@@ -80,6 +80,13 @@ fn StandIns.time_for(self, batch: Batch) -> Duration {
 fn StandIns.spoiled_in(self, batch: Batch) -> Int {
   claim 0 <= result <= batch.feed.sheets
 
+  // Apart from jams, it's within the shop's range once each end is rounded outward to a whole
+  // sheet.
+  claim result >= batch.feed.sheets * @behavior(batch.step).min_waste_percent.units / whole
+  claim if not @jams.has(batch.step) {
+    result <= (batch.feed.sheets * @behavior(batch.step).max_waste_percent.units).ceil_div(whole)
+  }
+
   jammed = if @jams.get(batch.step) is some(jams) { jammed_sheets(jams, batch.feed) } else { 0 }
 
   // Each batch has a generator of its own, so its luck doesn't depend on the other machines.

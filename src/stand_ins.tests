@@ -23,6 +23,12 @@ test "waste varies within its range, and the seed repeats it" (seed: Int) {
   expect stand_ins.spoiled_in(batch(:print(0), 7000, 1000)) == counts[7]
 }
 
+test "a share that isn't a whole number of sheets is rounded either way" {
+  stand_ins = StandIns.new(leaflet(), Shop { ..steady_shop(), press: wasting(3, 3) }, 1, 1)
+  counts = List.filled_by(50, at => stand_ins.spoiled_in(batch(:print(0), at * 250, 250)))
+  expect Set.of(counts) == Set.of([7, 8])
+}
+
 test "single sheets are spoiled at the given rate" {
   stand_ins = StandIns.new(leaflet(), steady_shop(), 1, 1)
   counts = List.filled_by(2000, at => stand_ins.spoiled_in(batch(:print(0), at, 1)))
