@@ -1,5 +1,7 @@
 // The state of a whole order. It hands each free machine its next batch, and acts on each count.
 // It never waits, so its rules hold in whatever order the machines finish.
+part floor_progress
+
 import ./estimate
 import ./job { Job, Stage, Terms, whole }
 import ./section { Section }
@@ -54,6 +56,22 @@ pub type Floor {
     }
   }
 
+  // A machine goes home when it sees that the run is over, so that's never taken back.
+  claim every method { @goal() <= old @goal() and @binder.good >= old @binder.good }
+
+  // Starting a batch leaves nothing new to order, and can't lead to a stall.
+  claim every method except [finish_batch, record, review] {
+    @goal() == old @goal() and if (old self).is_ready(@goal()) { @is_ready(@goal()) }
+  }
+
+  // Work is only ever held by a machine that the job has.
+  claim every section in @sections {
+    has_machine(@job, :press, section.press.machine else 1)
+      and has_machine(@job, :folder, section.folder.machine else 1)
+  }
+
+  claim has_machine(@job, :binder, @binder.machine else 1)
+
   // The binder is set up once.
   claim @binder.setups == if @binder.machine is none { 0 } else { 1 }
 
@@ -65,6 +83,10 @@ pub fn Floor.new(job: Job, starting_quantity: Int) -> Floor {
       and result.forecast(section) == estimate.expected_booklets(job, starting_quantity)
   }
 
+  claim if estimate.expected_booklets(job, starting_quantity) >= job.booklets {
+    result.is_ready(result.goal())
+  }
+
   sections = job.sections.map(section => Section.new(section.stock, starting_quantity))
   Floor { job, sections, binder: Station.new() }
 }
@@ -72,7 +94,7 @@ pub fn Floor.new(job: Job, starting_quantity: Int) -> Floor {
 // A section is on one machine of a kind at a time, so any beyond one for each would stand idle.
 pub fn Floor.machines(self) -> List<Machine> {
   claim every machine: Machine {
-    result.has(machine) == @has_machine(machine.stage, machine.number)
+    result.has(machine) == has_machine(@job, machine.stage, machine.number)
   }
 
   numbered(:press, min(@job.presses, @sections.size))
@@ -80,10 +102,10 @@ pub fn Floor.machines(self) -> List<Machine> {
     + numbered(:binder, 1)
 }
 
-spec fn Floor.has_machine(self, stage: Stage, number: Int) -> Bool {
-  1 <= number <= @sections.size and match stage {
-    :press => number <= @job.presses
-    :folder => number <= @job.folders
+fn has_machine(job: Job, stage: Stage, number: Int) -> Bool {
+  1 <= number <= job.sections.size and match stage {
+    :press => number <= job.presses
+    :folder => number <= job.folders
     :binder => number == 1
   }
 }
@@ -145,6 +167,9 @@ pub fn Floor.is_over(self) -> Bool {
 
 // Starts the machine's next batch, or returns none if there's nothing for it just now.
 pub fn Floor.start_batch(edit self, machine: Machine) -> Batch? {
+  require has_machine(@job, machine.stage, machine.number)
+  claim (result is not none) == (not old @is_over() and (old self).has_work_for(machine))
+
   if @is_over() { return none }
   match machine.stage {
     :press => @start_printing(machine.number)
@@ -156,8 +181,16 @@ pub fn Floor.start_batch(edit self, machine: Machine) -> Batch? {
 // A machine stays with the section that it's set up for, and otherwise takes the first that's
 // ready.
 fn Floor.start_printing(edit self, press: Int) -> Batch? {
+  require has_machine(@job, :press, press)
+  claim (result is not none) == (old self).can_print(press)
+
   held = @sections.find_where(section => section.press.machine == press)
   for at in 0..@sections.size {
+    invariant identical(self, old self)
+    invariant every done in 0..at {
+      if held is none or held == done { not is_printable(@job, @sections[done], press) }
+    }
+
     if (held is none or held == at) and @sections[at].start_printing(@job, press) is some(feed) {
       return Batch { step: :print(at), feed }
     }
@@ -167,8 +200,16 @@ fn Floor.start_printing(edit self, press: Int) -> Batch? {
 }
 
 fn Floor.start_folding(edit self, folder: Int) -> Batch? {
+  require has_machine(@job, :folder, folder)
+  claim (result is not none) == (old self).can_fold(folder)
+
   held = @sections.find_where(section => section.folder.machine == folder)
   for at in 0..@sections.size {
+    invariant identical(self, old self)
+    invariant every done in 0..at {
+      if held is none or held == done { not is_foldable(@job, @sections[done], folder) }
+    }
+
     if (held is none or held == at) and @sections[at].start_folding(@job, folder) is some(feed) {
       return Batch { step: :fold(at), feed }
     }
@@ -178,6 +219,9 @@ fn Floor.start_folding(edit self, folder: Int) -> Batch? {
 }
 
 fn Floor.start_binding(edit self, binder: Int) -> Batch? {
+  require has_machine(@job, :binder, binder)
+  claim (result is not none) == (old self).can_bind(binder)
+
   scarcest = @sections.min_by(section => section.folder.good) else panic("a job has a section")
   sets = scarcest.folder.good - @binder.fed
   limit = min(@job.batch_size, @job.booklets - @binder.good)
@@ -216,6 +260,8 @@ pub fn Floor.finish_batch(edit self, step: Step, spoiled: Int) {
 
 // Takes a count, and returns the top-ups that it led to.
 pub fn Floor.record(edit self, step: Step, spoiled: Int) -> List<Reorder> {
+  claim if (old self).is_ready(old @goal()) { @is_ready(@goal()) }
+
   // Afterward there's nothing left to order, so the next count can only find a new shortage.
   claim every section in @sections { top_ups.is_settled(@job, section, @binder, @goal()) }
 
@@ -255,6 +301,8 @@ fn Floor.review(edit self) -> List<Reorder> {
     }
   }
 
+  claim if every section in old @sections { is_runnable(@job, section) } { @is_ready(@goal()) }
+
   // Freeing machines doesn't move the goal, so each top-up is judged by the one that it aimed for.
   claim @goal() == old @goal()
   claim every section in @sections { top_ups.is_settled(@job, section, @binder, @goal()) }
@@ -266,6 +314,16 @@ fn Floor.review(edit self) -> List<Reorder> {
   goal = @goal()
   var reorders = List<Reorder>()
   for at in 0..@sections.size {
+    invariant @job == old @job and @binder == old @binder and @sections.size == old @sections.size
+    invariant every later in at..@sections.size { @sections[later] == (old @sections)[later] }
+    invariant every reorder in reorders { reorder.section < at }
+    invariant every done in 0..at {
+      before = (old @sections)[done]
+      @sections[done] == reviewed(@job, before, @binder, goal).0
+        and @sections[done].ordered == before.ordered + sheets_for(reorders, done)
+        and @sections[done].runs() == before.runs() + setups_for(reorders, done)
+    }
+
     (section, ordered) = reviewed(@job, @sections[at], @binder, goal)
     @sections[at] = section
     if ordered is some(top_up) { reorders.push(Reorder { section: at, top_up }) }
@@ -278,10 +336,16 @@ fn Floor.review(edit self) -> List<Reorder> {
 fn reviewed(job: Job, section: Section, binder: Station, goal: Int) -> (Section, TopUp?) {
   require binder.fed <= section.folder.good
   claim result.0.folder.good == section.folder.good
+  claim result.0.press.machine is none or result.0.press.machine == section.press.machine
+  claim result.0.folder.machine is none or result.0.folder.machine == section.folder.machine
   claim paper_limit(job, result.0, binder) <= paper_limit(job, section, binder)
   claim if top_ups.forecast(job, section, binder, 0) >= goal {
     result.0.ordered == section.ordered
       and top_ups.forecast(job, result.0, binder, 0) == top_ups.forecast(job, section, binder, 0)
+  }
+
+  claim if goal <= paper_limit(job, section, binder) and is_runnable(job, section) {
+    is_tidy(job, result.0)
   }
 
   claim top_ups.is_settled(job, result.0, binder, goal)
