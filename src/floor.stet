@@ -169,6 +169,7 @@ pub fn Floor.is_over(self) -> Bool {
 pub fn Floor.start_batch(edit self, machine: Machine) -> Batch? {
   require has_machine(@job, machine.stage, machine.number)
   claim (result is not none) == (not old @is_over() and (old self).has_work_for(machine))
+  claim if result is some(batch) { @station(batch.step)?.running == batch.feed.sheets }
 
   if @is_over() { return none }
   match machine.stage {
@@ -228,6 +229,22 @@ fn Floor.start_binding(edit self, binder: Int) -> Batch? {
   Batch { step: :bind, feed: try @binder.start(@job.binder, binder, sets, limit) }
 }
 
+spec fn Floor.station(self, step: Step) -> Station? {
+  match step {
+    :print(at) => @sections.get(at)?.press
+    :fold(at) => @sections.get(at)?.folder
+    :bind => @binder
+  }
+}
+
+// Whether the batch that was running for `step` is now counted, with just `spoiled` of it spoiled.
+spec fn is_counted(before: Floor, after: Floor, step: Step, spoiled: Int) -> Bool {
+  before.station(step) is some(was)
+    and after.station(step) is some(now)
+    and now.spoiled == was.spoiled + spoiled
+    and now.good == was.good + was.running - spoiled
+}
+
 // Whether a count is within the allowance on its own batch, with no rounding up.
 spec fn Floor.is_allowed(self, step: Step, spoiled: Int) -> Bool {
   match step {
@@ -245,6 +262,7 @@ spec fn is_within(terms: Terms, station: Station, spoiled: Int) -> Bool {
 
 // Takes the count of the batch that's running for `step`, and orders nothing.
 pub fn Floor.finish_batch(edit self, step: Step, spoiled: Int) {
+  claim is_counted(old self, self, step, spoiled)
   claim if (old self).is_allowed(step, spoiled) {
     every at, section in @sections {
       @forecast(section) >= (old self).forecast((old @sections)[at])
@@ -260,6 +278,7 @@ pub fn Floor.finish_batch(edit self, step: Step, spoiled: Int) {
 
 // Takes a count, and returns the top-ups that it led to.
 pub fn Floor.record(edit self, step: Step, spoiled: Int) -> List<Reorder> {
+  claim is_counted(old self, self, step, spoiled)
   claim if (old self).is_ready(old @goal()) { @is_ready(@goal()) }
 
   // Afterward there's nothing left to order, so the next count can only find a new shortage.
@@ -301,6 +320,8 @@ fn Floor.review(edit self) -> List<Reorder> {
     }
   }
 
+  claim @binder == old @binder
+    and every at, section in @sections { has_same_counts(section, (old @sections)[at]) }
   claim if every section in old @sections { is_runnable(@job, section) } { @is_ready(@goal()) }
 
   // Freeing machines doesn't move the goal, so each top-up is judged by the one that it aimed for.
@@ -332,10 +353,17 @@ fn Floor.review(edit self) -> List<Reorder> {
   reorders
 }
 
+spec fn has_same_counts(a: Section, b: Section) -> Bool {
+  a.press.good == b.press.good
+    and a.press.spoiled == b.press.spoiled
+    and a.folder.good == b.folder.good
+    and a.folder.spoiled == b.folder.spoiled
+}
+
 // Returns the section after its review, and the top-up that it got.
 fn reviewed(job: Job, section: Section, binder: Station, goal: Int) -> (Section, TopUp?) {
   require binder.fed <= section.folder.good
-  claim result.0.folder.good == section.folder.good
+  claim has_same_counts(result.0, section)
   claim result.0.press.machine is none or result.0.press.machine == section.press.machine
   claim result.0.folder.machine is none or result.0.folder.machine == section.folder.machine
   claim paper_limit(job, result.0, binder) <= paper_limit(job, section, binder)

@@ -48,12 +48,33 @@ pub fn run(job: Job, estimated: Estimate) -> Outcome {
   }
 }
 
+// Sheets that nobody has counted can't be trusted to be good.
+spec fn loss(batch: Batch, answer: Machines.run) -> Int {
+  if answer is :counted(spoiled) { spoiled } else { batch.feed.sheets }
+}
+
 fn operate(machine: Machine) {
+  // Each batch that's run is counted once, with what its machine answered.
+  claim before Dispatch.record(step, spoiled) {
+    last Machines.run(batch) returned answer
+      and step == batch.step
+      and spoiled == loss(batch, answer)
+  }
+
+  claim before Dispatch.finish_batch(step, spoiled) {
+    last Machines.run(batch) returned answer
+      and step == batch.step
+      and spoiled == loss(batch, answer)
+  }
+
+  claim if succeeds {
+    Machines.run.calls.size == Dispatch.record.calls.size + Dispatch.finish_batch.calls.size
+  }
+
   while counted.wait_for_item(() => Dispatch.assign(machine)) is :ok(:run(batch)) {
     if batch.feed.begins_with_setup { Progress.note(:set_up(machine, batch.step)) }
     spoiled = match Machines.run(batch) {
       :counted(count) => count
-      // Sheets that nobody has counted can't be trusted to be good.
       :interrupted | :timed_out | :canceled | :malformed => batch.feed.sheets
     }
 
