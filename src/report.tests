@@ -1,7 +1,11 @@
 import tasks
+import ./costs { Usage, Work }
+import ./floor { Batch, Reorder }
 import ./machines { Machines }
-import ./samples { SmallJob, wasting }
+import ./samples { SmallJob, leaflet, wasting }
 import ./stand_ins { Shop, StandIns }
+import ./station { Feed }
+import ./top_ups { TopUp }
 import ./worker
 
 // The numbers in the first row with this label, as they're printed.
@@ -39,4 +43,46 @@ test "whenever a run ends, the printed rows are its tallies, and add up across a
     expect printed_counts(printed, "Total")
       == List.filled_by(8, column => rows.sum(row => row[column]))
   }
+}
+
+fn ended(ending: outcome.Ending, finished: Int) -> Outcome {
+  usage = Usage {
+    paper: [20_000, 1350],
+    press: Work { setups: 1, fed: 2700 },
+    folder: Work { setups: 2, fed: 2000 },
+    binder: Work { setups: 1, fed: 910 },
+  }
+
+  Outcome { ending, finished, tallies: [], usage }
+}
+
+test verdict {
+  leaflet(booklets: 1), ended(:filled, 1) => "Finished 1 booklet.\n"
+  leaflet(), ended(:out_of_paper, 870)    => "Finished 870 booklets, 30 short: the paper ran out.\n"
+  leaflet(), ended(:stopped, 1)           => "Finished 1 booklet, 899 short: the run was stopped.\n"
+}
+
+test "a cost's difference shows whether it's over or under the estimate" {
+  expected = """
+    Cost           Estimate    Actual  Difference
+    Paper            202.50  2,067.50   +1,865.00
+    Press setups      80.00     40.00      -40.00
+    Printing          27.00     27.00        0.00
+    """
+  expect cost_table(leaflet(), estimate.of(leaflet()), ended(:stopped, 0)).starts_with(expected)
+}
+
+test "a count that tops up several sections names each of them" {
+  batch = Batch { step: :bind, feed: Feed { after: 10, sheets: 900, begins_with_setup: false } }
+  reorders: List<Reorder> = [
+    Reorder { section: 0, top_up: TopUp { kind: :new_setup, sheets: 250 } },
+    Reorder { section: 1, top_up: TopUp { kind: :extend_run, sheets: 1 } },
+  ]
+
+  event: Event = :topped_up(Machine { stage: :binder, number: 1 }, batch, 30, reorders)
+  expect event_lines(leaflet(), event) == [
+    "binder 1 spoiled 30 of 900 (booklets)",
+    "  paying for another setup to print 250 sheets of cover",
+    "  extending the run of text by 1 sheet",
+  ]
 }
