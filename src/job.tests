@@ -1,3 +1,5 @@
+import ./samples { leaflet }
+
 test "a job has one press, one folder, batches of 250 and no cushion, unless it says otherwise" {
   terms = `{"setup_sheets": 5, "waste_percent": 1, "setup_cost": 1, "cost_per_thousand": 1}`
   job = json.decode_strict<Job>("""
@@ -6,4 +8,34 @@ test "a job has one press, one folder, batches of 250 and no cushion, unless it 
      "press": {terms}, "folder": {terms}, "binder": {terms}}
     """)
   expect (job.presses, job.folders, job.batch_size, job.cushion) == (1, 1, 250, 0)
+}
+
+// Whether the leaflet can still be read once some of its JSON is replaced.
+fn is_accepted(from: Str, to: Str) -> Bool {
+  source = json.encode(leaflet())
+  expect source.contains(from)
+  _ = json.decode_strict<Job>(source.replace(from, to)) catch _ { return false }
+  true
+}
+
+test is_accepted {
+  `"stock":5000`, `"stock":100000000`              => true
+  `"stock":5000`, `"stock":100000001`              => false
+  `"setup_cost":40.00`, `"setup_cost":0`           => true
+  `"setup_cost":40.00`, `"setup_cost":-0.01`       => false
+  `"setup_cost":40.00`, `"setup_cost":100000`      => true
+  `"setup_cost":40.00`, `"setup_cost":100000.01`   => false
+  `"setup_cost":40.00`, `"setup_cost":40.001`      => false
+  `"waste_percent":20.00`, `"waste_percent":99`    => true
+  `"waste_percent":20.00`, `"waste_percent":99.01` => false
+  `"batch_size":500`, `"batch_size":0`             => false
+  `"cover"`, `" "`                                 => false
+}
+
+test "a job has from 1 to 1,000 sections" {
+  count = each(0, 1, 1000, 1001)
+  sections =
+    List.filled_by(count, at => "\{\"name\":\"s{at}\",\"stock\":1,\"paper_per_thousand\":1}")
+  listed = json.encode(leaflet()).split_in(ascii_set("[]")).get(1) else panic("a job has a list")
+  expect is_accepted(listed, sections.join(",")) == (count == 1 or count == 1000)
 }

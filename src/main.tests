@@ -160,6 +160,8 @@ test "a shop that makes no sense is refused" with scenarios {
     expect run_in(shop) == refusal("shop: a jam is in index, but the job has no such section")
     expect run_in(shop.replace(`"stage":"press"`, `"stage":"binder"`))
       == refusal(`shop: "jams[0]": a jam names a section unless it's in the binder`)
+    expect run_in(shop.replace(`"section":"index",`, ""))
+      == refusal(`shop: "jams[0]": a jam names a section unless it's in the binder`)
     expect run_in(shop.replace(`"min_waste_percent":20`, `"min_waste_percent":21`))
       == refusal(`shop: "press": min_waste_percent is above max_waste_percent`)
   })
