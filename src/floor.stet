@@ -170,6 +170,7 @@ pub fn Floor.start_batch(edit self, machine: Machine) -> Batch? {
   require has_machine(@job, machine.stage, machine.number)
   claim (result is not none) == (not old @is_over() and (old self).has_work_for(machine))
   claim if result is some(batch) { @station(batch.step)?.running == batch.feed.sheets }
+  claim if result is some(batch) { 1 <= batch.feed.sheets <= @job.batch_size }
 
   if @is_over() { return none }
   match machine.stage {

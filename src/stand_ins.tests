@@ -23,6 +23,23 @@ test "waste varies within its range, and the seed repeats it" (seed: Int) {
   expect stand_ins.spoiled_in(batch(:print(0), 7000, 1000)) == counts[7]
 }
 
+test "each stage wastes at its own rate" {
+  shop = Shop { press: wasting(1, 1), folder: wasting(2, 2), binder: wasting(3, 3) }
+  stand_ins = StandIns.new(leaflet(), shop, 1, 1)
+  steps: List<Step> = [:print(1), :fold(1), :bind]
+  expect steps.map(step => stand_ins.spoiled_in(batch(step, 0, 100))) == [1, 2, 3]
+}
+
+test "waste covers its whole range, and no two steps share their luck" {
+  varied = wasting(2, 6)
+  stand_ins = StandIns.new(leaflet(), Shop { press: varied, folder: varied, binder: varied }, 1, 1)
+  steps: List<Step> = [:print(0), :print(1), :fold(0), :fold(1), :bind]
+  runs =
+    steps.map(step => List.filled_by(200, at => stand_ins.spoiled_in(batch(step, at * 100, 100))))
+  expect runs.all(counts => Set.of(counts) == Set.of([2, 3, 4, 5, 6]))
+  expect Set.of(runs).size == steps.size
+}
+
 test "a share that isn't a whole number of sheets is rounded either way" {
   stand_ins = StandIns.new(leaflet(), Shop { ..steady_shop(), press: wasting(3, 3) }, 1, 1)
   counts = List.filled_by(50, at => stand_ins.spoiled_in(batch(:print(0), at * 250, 250)))
