@@ -115,14 +115,7 @@ fn numbered(stage: Stage, count: Int) -> List<Machine> {
     result.has(machine) == (machine.stage == stage and 1 <= machine.number <= count)
   }
 
-  machines = List.filled_by(count, at => Machine { stage, number: at + 1 })
-  prove every machine: Machine {
-    if machine.stage == stage and 1 <= machine.number <= count {
-      machines[machine.number - 1] == machine
-    }
-  }
-
-  machines
+  List.filled_by(count, at => Machine { stage, number: at + 1 })
 }
 
 // The booklets that a section should make if waste from now on matched the allowances.
@@ -208,9 +201,6 @@ fn Floor.start_folding(edit self, folder: Int) -> Batch? {
   held = @sections.find_where(section => section.folder.machine == folder)
   for at in 0..@sections.size {
     invariant identical(self, old self)
-    invariant every done in 0..at {
-      if held is none or held == done { not is_foldable(@job, @sections[done], folder) }
-    }
 
     if (held is none or held == at) and @sections[at].start_folding(@job, folder) is some(feed) {
       return Batch { step: :fold(at), feed }
