@@ -14,9 +14,10 @@
 1. There are never more finished booklets than good copies of the scarcest section.
 2. One shortage is never ordered twice: a top-up takes account of every sheet in progress.
 3. Every sheet ends up counted as bound, spoiled or left over.
-4. If waste stays within the allowances, the starting quantities are enough. If every batch is within
-   its own allowance, nothing is topped up. That goes by the sheets counted, with no rounding up: 3%
-   of 250 allows 7. A stand-in that's set to 3% spoils 7 or 8, so it doesn't always stay within 3%.
+4. If waste stays within the allowances, the starting quantities are enough. If every batch is
+   within its own allowance, nothing is topped up. That goes by the sheets counted, with no rounding
+   up: 3% of 250 allows 7. A stand-in that's set to 3% spoils 7 or 8, so it doesn't always stay
+   within 3%.
 5. Nobody pays for another setup while the run is still on the press, or while the sheets in
    progress could still make the count.
 6. The customer gets exactly the booklets ordered, unless the paper runs out or the run is stopped.
@@ -32,8 +33,8 @@
 - No batch starts once the order is filled. Paper that never went into a press stays in stock, and
   is neither paid for nor left over.
 - A booklet that's spoiled in binding spoils one sheet of every section.
-- A batch that's interrupted, or whose count never comes, is counted as spoiled. A run that's stopped
-  short says that it was stopped, even if those batches had the last of the paper.
+- A batch that's interrupted, or whose count never comes, is counted as spoiled. A run that's
+  stopped short says that it was stopped, even if those batches had the last of the paper.
 - Each section's paper, and each other line of the bill, is rounded to a cent, with halves going up.
 - So that totals can't overflow, a job has at most 1,000 sections, counts go up to 100,000,000,
   prices to 100,000 and allowances to 99%. Prices and percentages have at most two decimal places.

@@ -54,23 +54,49 @@ whose rates equal the job's allowances will often need a top-up.
 
 ## What's proved
 
-These hold for any job, any waste and any order of counts:
+These are proved of the code that plans and counts (src/floor.stet and what it calls), for any job,
+any waste and any order of counts. "The count" is the order, or if some section lacks the paper for
+that, the most booklets that it could still make.
 
 - There are never more finished booklets than good copies of the scarcest section, or than were
   ordered.
 - One shortage is never ordered twice. A section gets no top-up if its sheets, wherever they are,
-  should fill the order at the allowed waste. A top-up is the fewest sheets that cover the shortage
-  and the cushion, as far as the paper goes, and after it there's nothing left to order.
-- A top-up takes another setup only if the run has left the press, and the sheets in progress
-  couldn't make the count even with no more running waste.
-- In the tally behind the report, every sheet that went into a press is bound, spoiled or left over.
-- The starting quantity is the smallest that fills the order if each stage wastes its allowance.
+  should make the count at the allowed waste. A top-up is the fewest sheets that cover the shortage
+  and the cushion, as far as the paper goes, and after it there's nothing left to order. No
+  operation on the floor adds any other sheet to an order.
+- A section takes one press setup, and at most one more for each top-up that's reported as another
+  setup. That happens only if the run has left the press, and the sheets in progress couldn't make
+  the count even with no more running waste. A section takes no more folder setups than press
+  setups, and the binder is set up at most once.
+- The starting quantity is the smallest that fills the order if each stage wastes its allowance, and
+  a job fails its estimate just when some section's stock is less.
+- Given that starting quantity, if no batch loses more than its allowance, nothing is topped up, and
+  the paper doesn't run out. An allowance isn't rounded up, so 3% of 250 is 7 sheets.
 - A run counts as over just when the order is filled, or all the paper of some section couldn't make
-  one more booklet.
+  one more booklet, and then it stays over. Until it's over or stopped, it can't stall: if nothing
+  is running, one of the job's machines gets a batch when it asks.
+- No batch is larger than `batch_size`, and a count is credited to the batch that it's for.
 
-**Checked at run time:** each count is within its batch, and the machines are empty before the tally
-is made.
+These are proved of the code around it:
 
-**Only tested:** that a run always reaches its end, that the tally matches what the machines were
-given, that waste within the allowances in every batch needs no top-up, and that the machines work
-at the same time. So are the costs, the report's text, the stand-ins and Ctrl-C.
+- A machine's task hands in one count for each batch that it runs. That's the machine's own, or the
+  whole batch if there was no answer.
+- In the tally behind the report, every sheet that went into a press is bound, spoiled or left over.
+- The outcome has just the setups and sheets that were counted. A bill charges each setup once, at
+  its stage's price, and its total is the sum of its lines.
+- Apart from jams, a stand-in's loss is within the shop's range, once each end is rounded outward to
+  a whole sheet.
+
+**Where the proofs stop.** Each is about one step, such as starting a batch or taking a count, and
+covers the calls that return. None follows a whole run. Handing values from one part to the next is
+only tested: the estimate's starting quantity to the floor, a task's count to the shared floor, and
+the outcome to the bill and the printed report.
+
+**Checked at run time:** the ranges in a job and a shop, that each count is within its batch, that
+only the job's machines ask for work, and that the machines are empty before the tally is made.
+
+**Only tested:** that a waiting machine is woken, so that a run reaches its end, that the machines
+work at the same time, and that the tally and the bill match what the machines were given. So are
+the prices of paper and of running the machines, the estimate's costs, the report's text and that
+its printed rows add up, the options and defaults, the stand-ins' timing, jams and seeds, and
+Ctrl-C.
