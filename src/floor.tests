@@ -119,6 +119,29 @@ test "no section is run again for booklets that another has no paper for" (seed:
   expect played.reorders.is_empty() and played.floor.binder.good == 870
 }
 
+// Runs a machine's next batch to its end, and returns the top-ups that its count led to.
+fn Floor.run_batch(edit self, stage: Stage, spoiled: Int) -> List<Reorder> {
+  batch = @start_batch(Machine { stage, number: 1 }) else panic("the machine has no work")
+  @record(batch.step, spoiled)
+}
+
+test "a rerun that's waiting for the press isn't set up once it can't add a booklet" {
+  var job = Job { ..leaflet(), presses: 1, batch_size: 2000 }
+  job.sections[1].stock = 1350
+  press = Machine { stage: :press, number: 1 }
+  var floor = Floor.new(job, 1350)
+  _ = floor.run_batch(:press, 250)
+  expect floor.start_batch(press)?.step == Step.print(1)
+
+  // The cover is left with enough for 870 booklets, and its rerun waits behind the text.
+  expect floor.run_batch(:folder, 30) == [reorder(0, :new_setup, 138)]
+
+  // The text has no more paper, and is left with enough for this many.
+  possible = each(500, 870, 871)
+  _ = floor.record(:print(1), 250 + 900 - possible)
+  expect (floor.start_batch(press) is not none) == (possible > 870)
+}
+
 test "each press takes a section of its own" {
   var floor = Floor.new(Job { ..leaflet(), presses: 5 }, 1350)
   expect floor.machines().count(machine => machine.stage is :press) == 2
