@@ -165,6 +165,17 @@ pub fn Floor.start_batch(edit self, machine: Machine) -> Batch? {
   claim if result is some(batch) { @station(batch.step)?.running == batch.feed.sheets }
   claim if result is some(batch) { 1 <= batch.feed.sheets <= @job.batch_size }
 
+  // At the moment that another press setup is paid for, the sheets that the section already has
+  // couldn't make the count with any luck.
+  claim if (old self).is_ready(old @goal()) {
+    every at, before in old @sections {
+      if @sections[at].press.setups > before.press.setups > 0 {
+        top_ups.without_waste(@job, before, old @binder, before.press.fed - before.ordered)
+          < old @goal()
+      }
+    }
+  }
+
   if @is_over() { return none }
   match machine.stage {
     :press => @start_printing(machine.number)

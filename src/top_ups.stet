@@ -61,6 +61,14 @@ fn shortage(job: Job, section: Section, binder: Station, booklets: Int) -> Int {
   max(to_print - at_press, 0)
 }
 
+// Whether a section is waiting to go back on a press, though the sheets that it already has could
+// make `goal`.
+pub spec fn awaits_needless_setup(job: Job, section: Section, binder: Station, goal: Int) -> Bool {
+  section.press.setups > 0
+    and section.runs() > section.press.setups
+    and without_waste(job, section, binder, section.press.fed - section.ordered) >= goal
+}
+
 // There's nothing to order if there's no paper, or if the count is safe or, off the press,
 // possible.
 pub spec fn is_settled(job: Job, section: Section, binder: Station, goal: Int) -> Bool {
