@@ -27,7 +27,10 @@
 - A run that's on a press, or waiting for one, is extended as soon as the forecast falls short.
 - If one section lacks the paper for the order, the others are topped up only to the most that it
   could still make, plus the cushion.
-- Free machines take sections in the job's order. A press keeps its section until the run ends, and
+- A rerun that's waiting for a press is canceled, and not billed, once the sheets that its section
+  already has could make the count. That happens when another section runs short of paper. Sheets
+  that need no further press setup are never taken off an order.
+ sections in the job's order. A press keeps its section until the run ends, and
   a folder until no more of it is coming. The binder is set up once.
 - A setup always spoils exactly its `setup_sheets`. Only the running waste varies.
 - No batch starts once the order is filled. Paper that never went into a press stays in stock, and

@@ -66,8 +66,9 @@ that, the most booklets that it could still make.
   operation on the floor adds any other sheet to an order.
 - A section takes one press setup, and at most one more for each top-up that's reported as another
   setup. That happens only if the run has left the press, and the sheets in progress couldn't make
-  the count even with no more running waste. A section takes no more folder setups than press
-  setups, and the binder is set up at most once.
+  the count even with no more running waste. That's still so when a press takes the rerun, since one
+  that's no longer needed is canceled while it waits. Nothing else is taken off an order. A section
+  takes no more folder setups than press setups, and the binder is set up at most once.
 - The starting quantity is the smallest that fills the order if each stage wastes its allowance, and
   a job fails its estimate just when some section's stock is less.
 - Given that starting quantity, if no batch loses more than its allowance, nothing is topped up, and

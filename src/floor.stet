@@ -28,10 +28,14 @@ pub type Floor {
 
   // One shortage is never ordered twice. Whatever a method adds to a section's order, it's just
   // what the section lacked, counting all its sheets in progress and all its earlier top-ups.
+  // Nothing is taken off an order but a rerun that's no longer needed.
   claim every method {
     @job == old @job and every at, section in @sections {
-      added = section.ordered - (old @sections)[at].ordered
-      added == 0 or top_ups.was_needed(@job, section, @binder, @goal(), added)
+      before = (old @sections)[at]
+      added = section.ordered - before.ordered
+      added == 0
+        or top_ups.was_needed(@job, section, @binder, @goal(), added)
+        or was_canceled(@job, before, section, @binder, @goal())
     }
   }
 
@@ -41,6 +45,7 @@ pub type Floor {
     every at, section in @sections {
       before = (old @sections)[at]
       section.runs() == before.runs()
+        or was_canceled(@job, before, section, @binder, @goal())
         or (section.runs() == before.runs() + 1
           and before.press.machine is none
           and before.press.fed == before.ordered
@@ -74,6 +79,19 @@ pub type Floor {
 
   // The binder is set up once.
   claim @binder.setups == if @binder.machine is none { 0 } else { 1 }
+
+// Whether a section has dropped the rerun that it was waiting for, and could still make `goal`.
+spec fn was_canceled(
+  job: Job,
+  before: Section,
+  after: Section,
+  binder: Station,
+  goal: Int,
+) -> Bool {
+  0 < after.runs() == before.runs() - 1
+    and after.ordered == before.press.fed
+    and top_ups.without_waste(job, after, binder, 0) >= goal
+}
 
 pub fn Floor.new(job: Job, starting_quantity: Int) -> Floor {
   require starting_quantity > 0
@@ -293,9 +311,10 @@ pub fn Floor.record(edit self, step: Step, spoiled: Int) -> List<Reorder> {
   }
 
   // After a count within its allowance, a section that had enough still has, and gets no top-up.
+  // One that awaits a rerun is left out, since any waste can lower the goal and so cancel that.
   claim if (old self).is_allowed(step, spoiled) {
     every at, section in old @sections {
-      if (old self).forecast(section) >= @job.booklets {
+      if (old self).forecast(section) >= @job.booklets and not section.awaits_rerun() {
         @sections[at].ordered == section.ordered and @forecast(@sections[at]) >= @job.booklets
       }
     }
@@ -306,18 +325,22 @@ pub fn Floor.record(edit self, step: Step, spoiled: Int) -> List<Reorder> {
 }
 
 spec fn sheets_for(reorders: [Reorder], section: Int) -> Int {
-  reorders.sum(reorder => if reorder.section == section { reorder.top_up.sheets } else { 0 })
+  reorders.sum(reorder => if reorder.section == section {
+    reorder.top_up.added_sheets()
+  } else {
+    0
+  })
 }
 
 spec fn setups_for(reorders: [Reorder], section: Int) -> Int {
-  reorders.count(reorder => reorder.section == section and reorder.top_up.kind is :new_setup)
+  reorders.sum(reorder => if reorder.section == section { reorder.top_up.added_runs() } else { 0 })
 }
 
 // Tops up each section that's short, and frees the machines that are done.
 fn Floor.review(edit self) -> List<Reorder> {
   // A section is left alone if the sheets that it has, wherever they are, should fill the order.
   claim every at, section in old @sections {
-    if @forecast(section) >= @job.booklets {
+    if @forecast(section) >= @job.booklets and not section.awaits_rerun() {
       @sections[at].ordered == section.ordered and @forecast(@sections[at]) >= @job.booklets
     }
   }
@@ -369,7 +392,7 @@ fn reviewed(job: Job, section: Section, binder: Station, goal: Int) -> (Section,
   claim result.0.press.machine is none or result.0.press.machine == section.press.machine
   claim result.0.folder.machine is none or result.0.folder.machine == section.folder.machine
   claim paper_limit(job, result.0, binder) <= paper_limit(job, section, binder)
-  claim if top_ups.forecast(job, section, binder, 0) >= goal {
+  claim if top_ups.forecast(job, section, binder, 0) >= goal and not section.awaits_rerun() {
     result.0.ordered == section.ordered
       and top_ups.forecast(job, result.0, binder, 0) == top_ups.forecast(job, section, binder, 0)
   }
@@ -379,10 +402,12 @@ fn reviewed(job: Job, section: Section, binder: Station, goal: Int) -> (Section,
   }
 
   claim top_ups.is_settled(job, result.0, binder, goal)
+  claim not top_ups.awaits_needless_setup(job, result.0, binder, goal)
   claim if goal <= paper_limit(job, section, binder) { goal <= paper_limit(job, result.0, binder) }
-  claim result.0.ordered == section.ordered + (result.1?.sheets else 0)
-  claim result.0.runs() == section.runs() + if result.1?.kind == :new_setup { 1 } else { 0 }
-  claim if result.1 is some(top_up) {
+  claim result.0.ordered == section.ordered + (result.1?.added_sheets() else 0)
+  claim result.0.runs() == section.runs() + (result.1?.added_runs() else 0)
+  claim if result.1?.kind == :cancel_setup { was_canceled(job, section, result.0, binder, goal) }
+  claim if result.1 is some(top_up) and top_up.kind is not :cancel_setup {
     top_ups.was_needed(job, result.0, binder, goal, top_up.sheets)
       and (top_up.kind is :extend_run
         or top_ups.without_waste(job, result.0, binder, -top_up.sheets) < goal)

@@ -61,7 +61,8 @@ test "whatever is spoiled, the run ends, and pays only for the setups that it ch
   var rng = random.new(seed)
   played = play(job, seed, batch => rng.between(0, batch.feed.sheets))
   for at, section in played.floor.sections {
-    reruns = played.reorders.count(each => each.section == at and each.top_up.kind is :new_setup)
+    kinds = played.reorders.filter(each => each.section == at).map(each => each.top_up.kind)
+    reruns = kinds.count(kind => kind is :new_setup) - kinds.count(kind => kind is :cancel_setup)
     expect section.folder.setups <= section.press.setups <= 1 + reruns
   }
 
@@ -138,8 +139,12 @@ test "a rerun that's waiting for the press isn't set up once it can't add a book
 
   // The text has no more paper, and is left with enough for this many.
   possible = each(500, 870, 871)
-  _ = floor.record(:print(1), 250 + 900 - possible)
+  reorders = floor.record(:print(1), 250 + 900 - possible)
   expect (floor.start_batch(press) is not none) == (possible > 870)
+  expect reorders == if possible > 870 { [] } else { [reorder(0, :cancel_setup, 138)] }
+
+  // The cover's folder was waiting for the rerun too.
+  expect floor.sections[0].folder.needs_setup() == (possible <= 870)
 }
 
 test "each press takes a section of its own" {

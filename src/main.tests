@@ -118,6 +118,37 @@ test "a binder that spoils everything ends the run when the paper does" with sce
   })
 }
 
+test "a rerun that's no longer needed is reported as canceled, and isn't billed" with scenarios {
+  with_tool(() => {
+    var job = Job { ..leaflet(), presses: 1 }
+    job.sections[1].stock = 1350
+    shop = steady_shop([
+      Jam { stage: :folder, section: "cover", at: 971, spoils: 30 },
+      Jam { stage: :press, section: "text", at: 1101, spoils: 250 },
+    ])
+
+    write_file("job", json.encode(job))
+    write_file("shop", json.encode(shop))
+    ran = run_command("run job shop --speed 60")
+    progress = """
+      press 1 sets up for cover
+      folder 1 sets up for cover
+      press 1 sets up for text
+      folder 1 spoiled 30 of 100 (cover)
+        paying for another setup to print 138 sheets of cover
+      folder 2 sets up for text
+      press 1 spoiled 250 of 250 (text)
+        canceling the setup to print 138 sheets of cover
+      binder 1 sets up for booklets
+
+      """
+    expect ran.stderr == progress
+    expect ran.stdout.contains("Finished 700 booklets, 200 short: the paper ran out.")
+    expect ran.stdout.contains("Paper            202.50  202.50        0.00")
+    expect ran.stdout.contains("Press setups      80.00   80.00        0.00")
+  })
+}
+
 test "Ctrl-C stops the run, which still reports" with scenarios {
   with_tool(() => {
     process = start_command("run job shop --speed 1")

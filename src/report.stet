@@ -103,6 +103,7 @@ pub fn event_lines(job: Job, event: Event) -> List<Text> {
         lines.push(match reorder.top_up.kind {
           :extend_run => "  extending the run of {name} by {sheets}"
           :new_setup => "  paying for another setup to print {sheets} of {name}"
+          :cancel_setup => "  canceling the setup to print {sheets} of {name}"
         })
       }
 

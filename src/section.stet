@@ -4,7 +4,7 @@ import ./station { Feed, Station }
 
 pub type Section {
   pub readonly stock: Sheets,
-  pub readonly ordered: Int,  // The starting quantity and every top-up.
+  pub readonly ordered: Int,  // The starting quantity and every top-up that wasn't canceled.
   pub readonly press: Station,
   pub readonly folder: Station,
 }
@@ -32,6 +32,11 @@ pub fn Section.unfolded(self) -> Int { @press.good - @folder.fed }
 // Whether a run is on a press or waiting for one, so that more sheets need no further setup.
 pub fn Section.has_open_run(self) -> Bool { @press.machine is not none or @unprinted() > 0 }
 
+// Whether the section has left the press, and is waiting to go back on with another setup.
+pub fn Section.awaits_rerun(self) -> Bool {
+  @press.setups > 0 and @press.needs_setup() and @unprinted() > 0
+}
+
 // The press setups that have been made, and one more if a run is waiting for a press.
 pub spec fn Section.runs(self) -> Int {
   @press.setups + if @press.machine is none and @press.fed < @ordered { 1 } else { 0 }
@@ -41,6 +46,12 @@ pub fn Section.order(edit self, sheets: Int) {
   require 0 <= sheets <= @spare_paper()
 
   @ordered += sheets
+}
+
+pub fn Section.cancel_rerun(edit self) {
+  require @awaits_rerun()
+
+  @ordered = @press.fed
 }
 
 pub fn Section.start_printing(edit self, job: Job, press: Int) -> Feed? {

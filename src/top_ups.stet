@@ -4,8 +4,21 @@ import ./job { Job, Terms }
 import ./section { Section }
 import ./station { Station }
 
-pub type Kind = extend_run | new_setup
+// `cancel_setup` takes back all the sheets of a rerun that hasn't reached a press.
+pub type Kind = extend_run | new_setup | cancel_setup
 pub data TopUp { kind: Kind, sheets: Int }
+
+pub spec fn TopUp.added_sheets(self) -> Int {
+  if @kind is :cancel_setup { -@sheets } else { @sheets }
+}
+
+pub spec fn TopUp.added_runs(self) -> Int {
+  match @kind {
+    :extend_run => 0
+    :new_setup => 1
+    :cancel_setup => -1
+  }
+}
 
 // The booklets that a section should make if `extra` more sheets were ordered, and waste from now
 // on matched the allowances. It works forward, and takes in every sheet wherever it is.
@@ -31,7 +44,7 @@ spec fn lost_at(terms: Terms, station: Station) -> Int {
 
 // The most booklets that a section could make if `extra` more sheets were ordered.
 pub fn best_case(job: Job, section: Section, binder: Station, extra: Int) -> Int {
-  require extra >= 0 and binder.fed <= section.folder.good
+  require extra >= -section.unprinted() and binder.fed <= section.folder.good
   claim result == without_waste(job, section, binder, extra)
 
   printed = section.press.running + section.press.runnable(job.press, section.unprinted() + extra)
@@ -133,14 +146,25 @@ pub fn decide(job: Job, section: Section, binder: Station, goal: Int) -> TopUp? 
   }
 }
 
-// Orders what `decide` calls for.
+// Orders what `decide` calls for. But the goal can fall while a rerun waits for a press, so this
+// cancels one that's no longer needed.
 pub fn apply(job: Job, edit section: Section, binder: Station, goal: Int) -> TopUp? {
   require binder.fed <= section.folder.good
 
   // One shortage is never ordered twice: until more is spoiled, there's nothing left to order.
   claim decide(job, section, binder, goal) is none
-  claim result == decide(job, old section, binder, goal)
-  claim section.ordered == old section.ordered + (result?.sheets else 0)
+  claim section.ordered == old section.ordered + (result?.added_sheets() else 0)
+  claim if awaits_needless_setup(job, old section, binder, goal) {
+    result?.kind == :cancel_setup and section.ordered == section.press.fed
+  } else {
+    result == decide(job, old section, binder, goal)
+  }
+
+  waiting = section.unprinted()
+  if section.awaits_rerun() and best_case(job, section, binder, -waiting) >= goal {
+    section.cancel_rerun()
+    return TopUp { kind: :cancel_setup, sheets: waiting }
+  }
 
   top_up = try decide(job, section, binder, goal)
   section.order(top_up.sheets)
