@@ -53,6 +53,16 @@ expect_text err 'extending the run of cover'
 expect_text err 'paying for another setup to print [0-9]+ sheets of pages 1-16'
 expect_balanced 5000
 
+# Stops the process $1, which hasn't bound anything yet, and checks its report.
+expect_stopped() {
+  kill -TERM "$1"
+  code=0
+  wait "$1" || code=$?
+  [ "$code" = 143 ] || { echo "expected exit code 143 after SIGTERM, but got $code"; exit 1; }
+  expect_text out 'the run was stopped'
+  expect_balanced 0
+}
+
 # At real speed, the presses are still setting up when the signal arrives.
 : > err
 "$PROGRAM" run "$job" "$examples/good-day.json" --speed 1 > out 2> err &
@@ -61,12 +71,7 @@ for _ in $(seq 300); do
   if grep -q 'sets up' err; then break; fi
   sleep 0.1
 done
-kill -TERM "$running"
-code=0
-wait "$running" || code=$?
-[ "$code" = 143 ] || { echo "expected exit code 143 after SIGTERM, but got $code"; exit 1; }
-expect_text out 'the run was stopped'
-expect_balanced 0
+expect_stopped "$running"
 
 # The most sections, paper and machines that a job may have, at the highest prices.
 sections=$(seq 1000 | sed 's/.*/{"name":"s&","stock":100000000,"paper_per_thousand":100000}/' | paste -sd, -)
@@ -78,3 +83,14 @@ cat > largest.json <<END
 END
 expect_exit 0 "$PROGRAM" run largest.json "$examples/good-day.json" --speed 100000000 --quiet
 expect_balanced 90000000
+
+# Long names make the progress lines fill a pipe that nobody is reading. A stop still reports.
+sed "s/\"name\":\"/&$(printf '%0200d' 0)/g" largest.json > wordy.json
+mkfifo progress
+"$PROGRAM" run wordy.json "$examples/good-day.json" --speed 1 > out 2> progress &
+running=$!
+exec 3< progress
+read -r _ <&3
+sleep 1
+expect_stopped "$running"
+exec 3<&-
