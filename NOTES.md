@@ -38,6 +38,8 @@
 - A booklet that's spoiled in binding spoils one sheet of every section.
 - A batch that's interrupted, or whose count never comes, is counted as spoiled. A run that's
   stopped short says that it was stopped, even if those batches had the last of the paper.
+- If nobody reads the progress lines, the run waits for them. A stop then takes five seconds, drops
+  the lines that don't fit, and still reports.
 - Each section's paper, and each other line of the bill, is rounded to a cent, with halves going up.
 - So that totals can't overflow, a job has at most 1,000 sections, counts go up to 100,000,000,
   prices to 100,000 and allowances to 99%. Prices and percentages have at most two decimal places.

@@ -46,13 +46,16 @@ fn print(text: Str) {
   io.write_stdout(text) catch e { fail Failure.lost_output("the output is incomplete: {e}") }
 }
 
+// If standard error is full, Log.line waits up to 5 s after a signal, so this has to be longer.
+const time_to_stop = 10s
+
 // Reports progress on standard error, to keep it apart from the result.
 type Narrator { job: Job, is_quiet: Bool }
 
 Narrator is Progress {
   fn note(self, event: Event) {
     if @is_quiet { return }
-    for line in report.event_lines(@job, event) { io.print_error(line) }
+    for line in report.event_lines(@job, event) { Log.line(system.unquoted_line(line)) }
   }
 }
 
@@ -72,7 +75,8 @@ fn run_job(job_file: cli.File, shop_file: cli.File, options: RunOptions) -> u8 {
   }
 
   with Machines = machines, Progress = Narrator { job, is_quiet: options.quiet } {
-    (outcome, received) = sockets.until_signal([:int, :term], 5s, () => worker.run(job, estimated))
+    (outcome, received) =
+      sockets.until_signal([:int, :term], time_to_stop, () => worker.run(job, estimated))
     print(report.outcome_text(job, estimated, outcome))
 
     // Shells expect a program to end by the signal that it received.
