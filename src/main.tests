@@ -1,6 +1,7 @@
 // These tests run the real main on a simulated machine.
 import json
 import tasks
+import unix
 import server/scenarios { CommandResult, run_command, start_command, write_file }
 import ./samples { leaflet, steady_shop, wasting }
 import ./stand_ins { Behavior, Jam }
@@ -149,12 +150,13 @@ test "a rerun that's no longer needed is reported as canceled, and isn't billed"
   })
 }
 
-test "Ctrl-C stops the run, which still reports" with scenarios {
+test "Ctrl-C, a request to end or a hangup stops the run, which still reports" with scenarios {
+  (signal, exit_code) = each((unix.SignalKind.int, 130), (:term, 143), (:hup, 129))
   with_tool(() => {
     process = start_command("run job shop --speed 1")
     _ = tasks.sleep(17m)
-    process.signal(:int)
-    expect process.wait_for_exit(1s) == 130
+    process.signal(signal)
+    expect process.wait_for_exit(1s) == exit_code
     expect process.stdout().contains("Finished 0 booklets, 900 short: the run was stopped.")
   })
 }
