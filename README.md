@@ -23,10 +23,10 @@ you pass `--quiet`:
 
 The machines run an hour's work in a second, or `--speed` times as fast as real ones. `--seed` picks
 the waste. The machines really do race, so two runs with one seed can still differ, most of all at
-high speeds. Ctrl-C stops a run, which still reports.
+high speeds. Ctrl-C, SIGTERM or a hangup stops a run, which still reports.
 
 The exit code is 0 if the order was filled, 1 if the paper ran out, 2 for bad input, and 3 if the
-report couldn't be written.
+report couldn't be written. A run that's stopped ends by its signal, once it has reported.
 
 ## The files
 

@@ -76,7 +76,7 @@ fn run_job(job_file: cli.File, shop_file: cli.File, options: RunOptions) -> u8 {
 
   with Machines = machines, Progress = Narrator { job, is_quiet: options.quiet } {
     (outcome, received) =
-      sockets.until_signal([:int, :term], time_to_stop, () => worker.run(job, estimated))
+      sockets.until_signal([:int, :term, :hup], time_to_stop, () => worker.run(job, estimated))
     print(report.outcome_text(job, estimated, outcome))
 
     // Shells expect a program to end by the signal that it received.
