@@ -76,6 +76,7 @@ that, the most booklets that it could still make.
 - A run counts as over just when the order is filled, or all the paper of some section couldn't make
   one more booklet, and then it stays over. Until it's over or stopped, it can't stall: if nothing
   is running, one of the job's machines gets a batch when it asks.
+- No section uses more paper than the stock that the job gives it.
 - No batch is larger than `batch_size`, and a count is credited to the batch that it's for.
 
 These are proved of the code around it:

@@ -21,6 +21,7 @@ pub type Floor {
   pub readonly binder: Station,
 }
   claim @sections.size == @job.sections.size
+  claim every at, section in @sections { section.stock == @job.sections[at].stock }
 
   // There are never more booklets than good copies of the scarcest section, or than were ordered.
   claim every section in @sections { @binder.good <= @binder.fed <= section.folder.good }
@@ -95,6 +96,7 @@ spec fn was_canceled(
 
 pub fn Floor.new(job: Job, starting_quantity: Int) -> Floor {
   require starting_quantity > 0
+  claim result.job == job
   claim every section in result.sections {
     section.ordered == starting_quantity
       and section.runs() == 1
@@ -375,6 +377,7 @@ fn Floor.review(edit self) -> List<Reorder> {
     if ordered is some(top_up) { reorders.push(Reorder { section: at, top_up }) }
   }
 
+  prove @goal() == goal
   reorders
 }
 
@@ -388,7 +391,7 @@ spec fn has_same_counts(a: Section, b: Section) -> Bool {
 // Returns the section after its review, and the top-up that it got.
 fn reviewed(job: Job, section: Section, binder: Station, goal: Int) -> (Section, TopUp?) {
   require binder.fed <= section.folder.good
-  claim has_same_counts(result.0, section)
+  claim has_same_counts(result.0, section) and result.0.stock == section.stock
   claim result.0.press.machine is none or result.0.press.machine == section.press.machine
   claim result.0.folder.machine is none or result.0.folder.machine == section.folder.machine
   claim paper_limit(job, result.0, binder) <= paper_limit(job, section, binder)
