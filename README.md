@@ -84,6 +84,8 @@ These are proved of the code around it:
 - A machine's task hands in one count for each batch that it runs. That's the machine's own, or the
   whole batch if there was no answer.
 - In the tally behind the report, every sheet that went into a press is bound, spoiled or left over.
+- The estimate allows for one press and one folder setup for each section, one binder setup, and the
+  starting quantities.
 - The outcome has just the setups and sheets that were counted. A bill charges each setup once, at
   its stage's price, and its total is the sum of its lines.
 - Apart from jams, a stand-in's loss is within the shop's range, once each end is rounded outward to

@@ -53,6 +53,20 @@ pub fn of(job: Job) -> Estimate {
   claim fails == job.sections.any(section => expected_booklets(job, section.stock) < job.booklets)
   claim if succeeds { result.quantities == starting_quantities(job) }
 
+  // It expects each section to be set up once at each stage, however many machines there are.
+  claim if succeeds {
+    result.usage.press.setups == result.usage.folder.setups == job.sections.size
+      and result.usage.binder.setups == 1
+  }
+
+  // It expects each stage to take its starting quantity of every section.
+  claim if succeeds {
+    result.usage.paper == job.sections.map(_ => result.quantities.to_print)
+      and result.usage.press.fed == job.sections.size * result.quantities.to_print
+      and result.usage.folder.fed == job.sections.size * result.quantities.to_fold
+      and result.usage.binder.fed == result.quantities.to_bind
+  }
+
   quantities = starting_quantities(job)
   for section in job.sections {
     if section.stock < quantities.to_print {

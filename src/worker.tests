@@ -1,6 +1,7 @@
 import random
 import sim
 import ./costs { Work }
+import ./job { SectionSpec }
 import ./samples { SmallJob, leaflet, steady_shop }
 import ./stand_ins { Jam, StandIns }
 
@@ -27,9 +28,12 @@ test "sections and stages run at the same time" {
 }
 
 test "a run that goes as estimated uses what was estimated" {
-  with Machines = StandIns.new(leaflet(), steady_shop(), 1, 1) {
-    estimated = estimate.of(leaflet())
-    expect run(leaflet(), estimated).usage == estimated.usage
+  count = each(1, 2, 3)
+  sections = List.filled_by(count, at => SectionSpec { ..leaflet().sections[0], name: "part {at}" })
+  job = Job { ..leaflet(), sections, presses: each(1, 2), folders: each(1, 2) }
+  with Machines = StandIns.new(job, steady_shop(), 1, 1) {
+    estimated = estimate.of(job)
+    expect run(job, estimated).usage == estimated.usage
   }
 }
 
