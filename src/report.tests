@@ -49,8 +49,8 @@ fn ended(ending: outcome.Ending, finished: Int) -> Outcome {
   usage = Usage {
     paper: [20_000, 1350],
     press: Work { setups: 1, fed: 2700 },
-    folder: Work { setups: 2, fed: 2000 },
-    binder: Work { setups: 1, fed: 910 },
+    folder: Work { setups: 3, fed: 2500 },
+    binder: Work { setups: 0, fed: 0 },
   }
 
   Outcome { ending, finished, tallies: [], usage }
@@ -68,8 +68,14 @@ test "a cost's difference shows whether it's over or under the estimate" {
     Paper            202.50  2,067.50   +1,865.00
     Press setups      80.00     40.00      -40.00
     Printing          27.00     27.00        0.00
+    Folder setups     80.00    120.00      +40.00
+    Folding           20.00     25.00       +5.00
+    Binder setup      40.00      0.00      -40.00
+    Binding            9.10      0.00       -9.10
+    Total            458.60  2,279.50   +1,820.90
+
     """
-  expect cost_table(leaflet(), estimate.of(leaflet()), ended(:stopped, 0)).starts_with(expected)
+  expect cost_table(leaflet(), estimate.of(leaflet()), ended(:stopped, 0)) == expected
 }
 
 test "a count that tops up several sections names each of them" {

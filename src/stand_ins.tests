@@ -16,6 +16,19 @@ test "a batch takes its setup and running time, divided by the speed" {
   }
 }
 
+test "each stage takes its own time" {
+  shop = Shop {
+    press: Behavior { ..wasting(0, 0), setup_minutes: 20, sheets_per_hour: 6000 },
+    folder: Behavior { ..wasting(0, 0), setup_minutes: 10, sheets_per_hour: 3000 },
+    binder: Behavior { ..wasting(0, 0), setup_minutes: 5, sheets_per_hour: 2000 },
+  }
+
+  stand_ins = StandIns.new(leaflet(), shop, 1, 1)
+  steps: List<Step> = [:print(1), :fold(1), :bind]
+  expect steps.map(step => stand_ins.time_for(batch(step, 0, 100, begins_with_setup: true)))
+    == [21m, 12m, 8m]
+}
+
 test "waste varies within its range, and the seed repeats it" (seed: Int) {
   stand_ins = StandIns.new(leaflet(), Shop { ..steady_shop(), press: wasting(2, 6) }, seed, 1)
   counts = List.filled_by(50, at => stand_ins.spoiled_in(batch(:print(0), at * 1000, 1000)))
