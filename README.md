@@ -87,7 +87,7 @@ These are proved of the code around it:
 - The estimate allows for one press and one folder setup for each section, one binder setup, and the
   starting quantities.
 - The outcome has just the setups and sheets that were counted. A bill charges each setup once, at
-  its stage's price, and its total is the sum of its lines.
+  its stage's price, and each stage's sheets to the nearest cent. Its total is the sum of its lines.
 - Apart from jams, a stand-in's loss is within the shop's range, once each end is rounded outward to
   a whole sheet.
 
@@ -101,6 +101,6 @@ only the job's machines ask for work, and that the machines are empty before the
 
 **Only tested:** that a waiting machine is woken, so that a run reaches its end, that the machines
 work at the same time, and that the tally and the bill match what the machines were given. So are
-the prices of paper and of running the machines, the estimate's costs, the report's text and that
+the price of paper, the estimate's quantities for folding and binding, the report's text and that
 its printed rows add up, the options and defaults, the stand-ins' timing, jams and seeds, and
-Ctrl-C.
+stopping by a signal.

@@ -19,6 +19,11 @@ pub fn bill(job: Job, usage: Usage) -> List<Line> {
   claim result[3].amount.units == usage.folder.setups * job.folder.setup_cost.units
   claim result[5].amount.units == usage.binder.setups * job.binder.setup_cost.units
 
+  // Each stage's sheets are billed at its own price.
+  claim is_cost_of(result[2].amount, usage.press.fed, job.press.cost_per_thousand)
+  claim is_cost_of(result[4].amount, usage.folder.fed, job.folder.cost_per_thousand)
+  claim is_cost_of(result[6].amount, usage.binder.fed, job.binder.cost_per_thousand)
+
   var paper: Money = 0
   for at, section in job.sections {
     paper += cost_of(usage.paper[at], section.paper_per_thousand)
@@ -35,6 +40,11 @@ pub fn bill(job: Job, usage: Usage) -> List<Line> {
   ]
 
   lines + [Line { label: "Total", amount: lines.sum(line => line.amount) }]
+}
+
+// Whether `amount` is within half a cent of the exact cost.
+spec fn is_cost_of(amount: Money, sheets: Int, per_thousand: Price) -> Bool {
+  -500 <= amount.units * 1000 - sheets * per_thousand.units <= 500
 }
 
 fn cost_of(sheets: Int, per_thousand: Price) -> Money {
