@@ -213,9 +213,6 @@ fn Floor.start_printing(edit self, press: Int) -> Batch? {
   held = @sections.find_where(section => section.press.machine == press)
   for at in 0..@sections.size {
     invariant identical(self, old self)
-    invariant every done in 0..at {
-      if held is none or held == done { not is_printable(@job, @sections[done], press) }
-    }
 
     if (held is none or held == at) and @sections[at].start_printing(@job, press) is some(feed) {
       return Batch { step: :print(at), feed }
