@@ -8,7 +8,13 @@
   doesn't say so. For now the order is exact, even if the last booklet costs another setup.
 - **Should the worker learn from the waste that it sees?** For now it forecasts the rest of a run at
   the job's allowances, so one jam doesn't inflate every later top-up. But if waste stays above the
-  allowances, a section may take several setups. A larger cushion makes that rarer.
+  allowances, a section may take several setups. A larger cushion makes that rarer. At twice its
+  allowances, the catalogue in examples/ takes two reruns of each section and costs 36% more.
+- **Should work be cut short once the order can't be filled?** If one section runs out of paper, the
+  others' extra sheets are of no use unless more paper arrives. For now only a rerun that's waiting
+  for a press is canceled. First runs, and any run that's on a press, are still printed in full
+  unless the binding ends first, and printed sheets are still folded, even if that takes another
+  folder setup. Stopping those too would cost less, but leave less to finish the order with later.
 
 ## Rules that must always hold
 1. There are never more finished booklets than good copies of the scarcest section.
@@ -28,8 +34,8 @@
 - If one section lacks the paper for the order, the others are topped up only to the most that it
   could still make, plus the cushion.
 - A rerun that's waiting for a press is canceled, and not billed, once the sheets that its section
-  already has could make the count. That happens when another section runs short of paper. Sheets
-  that need no further press setup are never taken off an order.
+  already has could make the count. That happens when another section runs short of paper. If more
+  of those sheets are then spoiled, a new rerun is ordered.
  sections in the job's order. A press keeps its section until the run ends, and
   a folder until no more of it is coming. The binder is set up once.
 - A setup always spoils exactly its `setup_sheets`. Only the running waste varies.
