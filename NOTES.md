@@ -1,24 +1,13 @@
 # Notes
 
 ## Open questions
-- **When should the worker give up?** The spec sets no limit on top-ups, so a machine that spoils
-  everything would be fed forever. For now each section of a job says how much paper is in stock,
-  and the run ends short once that paper can't make another booklet.
-- **Will a customer take a few copies under or over?** The trade often allows it, but the spec
-  doesn't say so. For now the order is exact, even if the last booklet costs another setup.
-- **Should the worker learn from the waste that it sees?** For now it forecasts the rest of a run at
-  the job's allowances, so one jam doesn't inflate every later top-up. But if waste stays above the
-  allowances, a section may take several setups. A larger cushion makes that rarer. At twice its
-  allowances, the catalogue in examples/ takes two reruns of each section and costs 36% more.
-- **Should work be cut short once the order can't be filled?** If one section runs out of paper, the
-  others' extra sheets are of no use unless more paper arrives. For now only a rerun that's waiting
-  for a press is canceled. First runs, and any run that's on a press, are still printed in full
-  unless the binding ends first, and printed sheets are still folded, even if that takes another
-  folder setup. Stopping those too would cost less, but leave less to finish the order with later.
+None.
 
 ## Rules that must always hold
 1. There are never more finished booklets than good copies of the scarcest section.
-2. One shortage is never ordered twice: a top-up takes account of every sheet in progress.
+2. One shortage is never ordered twice: a top-up takes account of every sheet in progress. Each is
+   the fewest sheets that cover the shortage and the cushion at the forecast rates, as far as the
+   paper goes.
 3. Every sheet ends up counted as bound, spoiled or left over.
 4. If waste stays within the allowances, the starting quantities are enough. If every batch is
    within its own allowance, nothing is topped up. That goes by the sheets counted, with no rounding
@@ -27,16 +16,35 @@
 5. Nobody pays for another setup while the run is still on the press, or while the sheets in
    progress could still make the count.
 6. The customer gets exactly the booklets ordered, unless the paper runs out or the run is stopped.
+7. A jam never changes a forecast rate. No rate is below its stage's allowance, or above the greater
+   of that and `jam_percent`.
 
 ## Other rules
 - A job is refused if a section's stock is below its starting quantity.
+- Stock is the only limit on top-ups. A run ends short once the paper can't make another booklet.
 - A run that's on a press, or waiting for one, is extended as soon as the forecast falls short.
+- The forecast rates are the allowances, unless the job has `learning`. Then a stage that has
+  counted `after` sheets outside jams is forecast at the greater of its allowance and its seen waste.
+- A batch is a jam if the share of its own sheets that it loses is above both `jam_percent` and its
+  stage's allowance. That goes by the count alone, so a batch that's written off is always a jam.
+- A stage's seen waste is its sheets spoiled over its sheets counted, on all machines and sections,
+  without jams or setup sheets, and rounded up to a hundredth of a percent. The binder counts sets.
+- A count is learned from before its top-ups are decided, so even one that spoils nothing can lead
+  to a top-up, by bringing its stage to `after`. A falling rate takes nothing off an order.
+- The rates size a rerun, but have no say in whether it's paid for or canceled, or in when the paper
+  has run out.
+- A count gets a progress line only if it orders or cancels something. The stages that are then
+  forecast above their allowances are listed below it, whether or not that count moved their rates.
+- `"learning": null` is bad input. A price or percentage may be quoted, as in `"jam_percent": "20"`.
 - If one section lacks the paper for the order, the others are topped up only to the most that it
   could still make, plus the cushion.
 - A rerun that's waiting for a press is canceled, and not billed, once the sheets that its section
   already has could make the count. That happens when another section runs short of paper. If more
   of those sheets are then spoiled, a new rerun is ordered.
- sections in the job's order. A press keeps its section until the run ends, and
+- No other work is cut short when the order can't be filled. First runs, and any run that's on a
+  press, are printed in full unless the binding ends first. Printed sheets are still folded, even if
+  that takes another folder setup.
+- Free machines take sections in the job's order. A press keeps its section until the run ends, and
   a folder until no more of it is coming. The binder is set up once.
 - A setup always spoils exactly its `setup_sheets`. Only the running waste varies.
 - No batch starts once the order is filled. Paper that never went into a press stays in stock, and
