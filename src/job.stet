@@ -33,6 +33,12 @@ pub data Terms {
   cost_per_thousand: Price,  // This is paid on all that's fed in, whether or not it's spoiled.
 }
 
+// How the worker learns from the waste that the counts show.
+pub data Learning {
+  after: Quantity = 1000,       // A stage counts this many sheets before its waste is believed.
+  jam_percent: Allowance = 20,  // A batch that loses more than this and its allowance is a jam.
+}
+
 pub type SectionSpecs = List<SectionSpec>
   where 1 <= it.size <= max_sections, "must have 1 to 1000 sections"
 
@@ -48,9 +54,10 @@ pub data Job {
   batch_size: Quantity = 250,  // A machine reports a count after at most this many sheets.
   // A top-up aims this many booklets over, so that a little more waste is covered.
   cushion: Sheets = 0,
+  learning: Learning? = none,  // Without it, waste is always forecast at the allowances.
 } where has_distinct_names(sections), "two sections have the same name"
 
-pub Job is Json
+pub Job is Json { null_is_none = false }
 
 fn is_name(text: Str) -> Bool {
   not text.is_blank() and text.char_list().all(c => not c.is_unsafe_to_print())

@@ -8,6 +8,7 @@ test "a job has one press, one folder, batches of 250 and no cushion, unless it 
      "press": {terms}, "folder": {terms}, "binder": {terms}}
     """)
   expect (job.presses, job.folders, job.batch_size, job.cushion) == (1, 1, 250, 0)
+  expect job.learning is none
 }
 
 // Whether the leaflet can still be read once some of its JSON is replaced.
@@ -38,4 +39,34 @@ test "a job has from 1 to 1,000 sections" {
     List.filled_by(count, at => "\{\"name\":\"s{at}\",\"stock\":1,\"paper_per_thousand\":1}")
   listed = json.encode(leaflet()).split_in(ascii_set("[]")).get(1) else panic("a job has a list")
   expect is_accepted(listed, sections.join(",")) == (count == 1 or count == 1000)
+}
+
+// Reads the leaflet with this JSON as its `learning`, and returns none if it's refused.
+fn learning_of(setting: Str) -> Learning? {
+  source = json.encode(leaflet()).replace(`"title"`, "\"learning\":{setting},\"title\"")
+  job = json.decode_strict<Job>(source) catch _ { return none }
+  job.learning else panic("the setting was ignored")
+}
+
+test learning_of {
+  `{}`                     => Learning { after: 1000, jam_percent: 20 }
+  `{"after":1}`            => Learning { after: 1, jam_percent: 20 }
+  `{"after":100000000}`    => Learning { after: 100_000_000, jam_percent: 20 }
+  `{"jam_percent":0}`      => Learning { after: 1000, jam_percent: 0 }
+  `{"jam_percent":19.99}`  => Learning { after: 1000, jam_percent: 19.99 }
+  `{"jam_percent":99}`     => Learning { after: 1000, jam_percent: 99 }
+  `{"jam_percent":"5"}`    => Learning { after: 1000, jam_percent: 5 }
+  `{"after":0}`            => none
+  `{"after":100000001}`    => none
+  `{"after":1.5}`          => none
+  `{"after":"5"}`          => none
+  `{"after":null}`         => none
+  `{"jam_percent":-0.01}`  => none
+  `{"jam_percent":99.01}`  => none
+  `{"jam_percent":20.001}` => none
+  `{"jam_percent":"100"}`  => none
+  `{"jams":20}`            => none
+  `null`                   => none
+  `true`                   => none
+  `[]`                     => none
 }
