@@ -24,7 +24,8 @@ None.
 - Stock is the only limit on top-ups. A run ends short once the paper can't make another booklet.
 - A run that's on a press, or waiting for one, is extended as soon as the forecast falls short.
 - The forecast rates are the allowances, unless the job has `learning`. Then a stage that has
-  counted `after` sheets outside jams is forecast at the greater of its allowance and its seen waste.
+  counted `after` sheets outside jams is forecast at the greater of its allowance and its seen
+  waste.
 - A batch is a jam if the share of its own sheets that it loses is above both `jam_percent` and its
   stage's allowance. That goes by the count alone, so a batch that's written off is always a jam.
 - A stage's seen waste is its sheets spoiled over its sheets counted, on all machines and sections,

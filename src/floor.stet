@@ -7,6 +7,7 @@ import ./job { Job, Stage, Terms, whole }
 import ./section { Section }
 import ./station { Feed, Station }
 import ./top_ups { TopUp }
+import ./waste { Rates, WasteLog }
 
 pub data Machine { stage: Stage, number: Int }
 
@@ -19,6 +20,7 @@ pub type Floor {
   pub readonly job: Job,
   pub readonly sections: List<Section>,
   pub readonly binder: Station,
+  pub readonly waste_log: WasteLog?,  // Only a job that learns has one.
 }
   claim @sections.size == @job.sections.size
   claim every at, section in @sections { section.stock == @job.sections[at].stock }
@@ -35,7 +37,7 @@ pub type Floor {
       before = (old @sections)[at]
       added = section.ordered - before.ordered
       added == 0
-        or top_ups.was_needed(@job, section, @binder, @goal(), added)
+        or top_ups.was_needed(@job, @rates(), section, @binder, @goal(), added)
         or was_canceled(@job, before, section, @binder, @goal())
     }
   }
@@ -108,7 +110,7 @@ pub fn Floor.new(job: Job, starting_quantity: Int) -> Floor {
   }
 
   sections = job.sections.map(section => Section.new(section.stock, starting_quantity))
-  Floor { job, sections, binder: Station.new() }
+  Floor { job, sections, binder: Station.new(), waste_log: waste.log_for(job) }
 }
 
 // A section is on one machine of a kind at a time, so any beyond one for each would stand idle.
@@ -138,9 +140,12 @@ fn numbered(stage: Stage, count: Int) -> List<Machine> {
   List.filled_by(count, at => Machine { stage, number: at + 1 })
 }
 
-// The booklets that a section should make if waste from now on matched the allowances.
+// The waste that's forecast from now on.
+pub fn Floor.rates(self) -> Rates { @waste_log?.rates() else waste.allowances(@job) }
+
+// The booklets that a section should make if waste from now on matched those rates.
 spec fn Floor.forecast(self, section: Section) -> Int {
-  top_ups.forecast(@job, section, @binder, 0)
+  top_ups.forecast(@job, @rates(), section, @binder, 0)
 }
 
 // The most booklets that all of a section's paper could still make.
@@ -279,12 +284,20 @@ spec fn is_within(terms: Terms, station: Station, spoiled: Int) -> Bool {
   spoiled * whole <= station.running * terms.waste_percent.units
 }
 
-// Takes the count of the batch that's running for `step`, and orders nothing.
+// Takes the count of the batch that's running for `step` and learns from it, but orders nothing.
 pub fn Floor.finish_batch(edit self, step: Step, spoiled: Int) {
   claim is_counted(old self, self, step, spoiled)
-  claim if (old self).is_allowed(step, spoiled) {
+  claim if (old self).is_allowed(step, spoiled) and @rates() == old @rates() {
     every at, section in @sections {
       @forecast(section) >= (old self).forecast((old @sections)[at])
+    }
+  }
+
+  if edit @waste_log is some(log) {
+    match step {
+      :print(at) => log.press.add(@sections[at].press.running, spoiled)
+      :fold(at) => log.folder.add(@sections[at].folder.running, spoiled)
+      :bind => log.binder.add(@binder.running, spoiled)
     }
   }
 
@@ -301,7 +314,9 @@ pub fn Floor.record(edit self, step: Step, spoiled: Int) -> List<Reorder> {
   claim if (old self).is_ready(old @goal()) { @is_ready(@goal()) }
 
   // Afterward there's nothing left to order, so the next count can only find a new shortage.
-  claim every section in @sections { top_ups.is_settled(@job, section, @binder, @goal()) }
+  claim every section in @sections {
+    top_ups.is_settled(@job, @rates(), section, @binder, @goal())
+  }
 
   // The top-ups that it reports are the ones that it ordered, and add a run just if they say so.
   claim every at, section in @sections {
@@ -309,9 +324,10 @@ pub fn Floor.record(edit self, step: Step, spoiled: Int) -> List<Reorder> {
       and section.runs() == (old @sections)[at].runs() + setups_for(result, at)
   }
 
-  // After a count within its allowance, a section that had enough still has, and gets no top-up.
+  // After a count within its allowance, a section that had enough still has, and gets no top-up,
+  // unless the count moved a rate, as it may by bringing a wasteful stage to `after` sheets.
   // One that awaits a rerun is left out, since any waste can lower the goal and so cancel that.
-  claim if (old self).is_allowed(step, spoiled) {
+  claim if (old self).is_allowed(step, spoiled) and @rates() == old @rates() {
     every at, section in old @sections {
       if (old self).forecast(section) >= @job.booklets and not section.awaits_rerun() {
         @sections[at].ordered == section.ordered and @forecast(@sections[at]) >= @job.booklets
@@ -350,26 +366,31 @@ fn Floor.review(edit self) -> List<Reorder> {
 
   // Freeing machines doesn't move the goal, so each top-up is judged by the one that it aimed for.
   claim @goal() == old @goal()
-  claim every section in @sections { top_ups.is_settled(@job, section, @binder, @goal()) }
+  claim every section in @sections {
+    top_ups.is_settled(@job, @rates(), section, @binder, @goal())
+  }
+
   claim every at, section in @sections {
     section.ordered == (old @sections)[at].ordered + sheets_for(result, at)
       and section.runs() == (old @sections)[at].runs() + setups_for(result, at)
   }
 
   goal = @goal()
+  rates = @rates()
   var reorders = List<Reorder>()
   for at in 0..@sections.size {
     invariant @job == old @job and @binder == old @binder and @sections.size == old @sections.size
+    invariant @waste_log == old @waste_log
     invariant every later in at..@sections.size { @sections[later] == (old @sections)[later] }
     invariant every reorder in reorders { reorder.section < at }
     invariant every done in 0..at {
       before = (old @sections)[done]
-      @sections[done] == reviewed(@job, before, @binder, goal).0
+      @sections[done] == reviewed(@job, rates, before, @binder, goal).0
         and @sections[done].ordered == before.ordered + sheets_for(reorders, done)
         and @sections[done].runs() == before.runs() + setups_for(reorders, done)
     }
 
-    (section, ordered) = reviewed(@job, @sections[at], @binder, goal)
+    (section, ordered) = reviewed(@job, rates, @sections[at], @binder, goal)
     @sections[at] = section
     if ordered is some(top_up) { reorders.push(Reorder { section: at, top_up }) }
   }
@@ -386,35 +407,42 @@ spec fn has_same_counts(a: Section, b: Section) -> Bool {
 }
 
 // Returns the section after its review, and the top-up that it got.
-fn reviewed(job: Job, section: Section, binder: Station, goal: Int) -> (Section, TopUp?) {
+fn reviewed(
+  job: Job,
+  rates: Rates,
+  section: Section,
+  binder: Station,
+  goal: Int,
+) -> (Section, TopUp?) {
   require binder.fed <= section.folder.good
   claim has_same_counts(result.0, section) and result.0.stock == section.stock
   claim result.0.press.machine is none or result.0.press.machine == section.press.machine
   claim result.0.folder.machine is none or result.0.folder.machine == section.folder.machine
   claim paper_limit(job, result.0, binder) <= paper_limit(job, section, binder)
-  claim if top_ups.forecast(job, section, binder, 0) >= goal and not section.awaits_rerun() {
+  claim if top_ups.forecast(job, rates, section, binder, 0) >= goal and not section.awaits_rerun() {
     result.0.ordered == section.ordered
-      and top_ups.forecast(job, result.0, binder, 0) == top_ups.forecast(job, section, binder, 0)
+      and top_ups.forecast(job, rates, result.0, binder, 0)
+        == top_ups.forecast(job, rates, section, binder, 0)
   }
 
   claim if goal <= paper_limit(job, section, binder) and is_runnable(job, section) {
     is_tidy(job, result.0)
   }
 
-  claim top_ups.is_settled(job, result.0, binder, goal)
+  claim top_ups.is_settled(job, rates, result.0, binder, goal)
   claim not top_ups.awaits_needless_setup(job, result.0, binder, goal)
   claim if goal <= paper_limit(job, section, binder) { goal <= paper_limit(job, result.0, binder) }
   claim result.0.ordered == section.ordered + (result.1?.added_sheets() else 0)
   claim result.0.runs() == section.runs() + (result.1?.added_runs() else 0)
   claim if result.1?.kind == :cancel_setup { was_canceled(job, section, result.0, binder, goal) }
   claim if result.1 is some(top_up) and top_up.kind is not :cancel_setup {
-    top_ups.was_needed(job, result.0, binder, goal, top_up.sheets)
+    top_ups.was_needed(job, rates, result.0, binder, goal, top_up.sheets)
       and (top_up.kind is :extend_run
         or top_ups.without_waste(job, result.0, binder, -top_up.sheets) < goal)
   }
 
   var next = section
-  top_up = top_ups.apply(job, edit next, binder, goal)
+  top_up = top_ups.apply(job, rates, edit next, binder, goal)
 
   // This comes second, so that a run whose last batch fell short can still be extended.
   next.release_machines()

@@ -1,13 +1,39 @@
 import random
 import ./estimate
+import ./job { Learning, Quantity }
 import ./samples { SmallJob, leaflet }
 
 data Played { floor: Floor, reorders: List<Reorder> }
+data Count { step: Step, sheets: Int, spoiled: Int }
+
+// A stage's rate in hundredths of a percent, worked out afresh from all its counts.
+fn plain_rate(job: Job, terms: Terms, counts: [Count]) -> Int {
+  allowance = terms.waste_percent.units
+  learning = job.learning else return allowance
+  ordinary = counts.filter(count => {
+    count.spoiled * 10_000 <= count.sheets * learning.jam_percent.units
+      or count.spoiled * 10_000 <= count.sheets * allowance
+  })
+
+  sheets = ordinary.sum(count => count.sheets)
+  spoiled = ordinary.sum(count => count.spoiled)
+  if sheets < learning.after { return allowance }
+  max(allowance, (spoiled * 10_000 + sheets - 1) / sheets)
+}
+
+fn expect_plain_rates(floor: Floor, counts: [Count]) {
+  job = floor.job
+  Rates { press, folder, binder } = floor.rates()
+  expect press.units == plain_rate(job, job.press, counts.filter(each => each.step is :print(_)))
+  expect folder.units == plain_rate(job, job.folder, counts.filter(each => each.step is :fold(_)))
+  expect binder.units == plain_rate(job, job.binder, counts.filter(each => each.step is :bind))
+}
 
 // Runs a job to its end, with the machines finishing in an order that the seed picks.
 fn play(job: Job, seed: Int, spoils: fn(Batch) -> Int) -> Played {
   var floor = Floor.new(job, estimate.starting_quantities(job).to_print), rng = random.new(seed)
   var running = Map<Machine, Batch>(), reorders = List<Reorder>(), was_over = false
+  var counts = List<Count>()
   loop {
     // A machine goes home when it sees that the run is over, so that mustn't be taken back.
     expect floor.is_over() or not was_over
@@ -23,8 +49,12 @@ fn play(job: Job, seed: Int, spoils: fn(Batch) -> Int) -> Played {
 
     next = rng.choice(running.keys()) else break
     batch = running.swap_remove(next) else panic("it was just chosen")
-    reorders.append(floor.record(batch.step, spoils(batch)))
+    spoiled = spoils(batch)
+    counts.push(Count { step: batch.step, sheets: batch.feed.sheets, spoiled })
+    reorders.append(floor.record(batch.step, spoiled))
   }
+
+  expect_plain_rates(floor, counts)
 
   // Otherwise every machine would wait forever.
   expect floor.is_over()
@@ -160,4 +190,40 @@ test "the job says how many presses there are, and how many folders" {
   stages = Floor.new(Job { ..leaflet(), presses, folders }, 1350).machines().map(each => each.stage)
   expect stages
     == List.filled(presses, Stage.press) + List.filled(folders, Stage.folder) + [Stage.binder]
+}
+
+fn learning_leaflet(after: Quantity) -> Job { Job { ..leaflet(), learning: Learning { after } } }
+
+test "a count is learned from before its top-ups, which reach a run that's waiting for a press" {
+  var floor = Floor.new(Job { ..learning_leaflet(310), presses: 1 }, 1350)
+  _ = floor.run_batch(:press, 100)
+
+  // At 10%, folding needs 1,012 sheets after its setup, and not 910.
+  expect floor.run_batch(:folder, 31)
+    == [reorder(0, :extend_run, 128), reorder(1, :extend_run, 128)]
+  expect floor.rates() == Rates { press: 20, folder: 10, binder: 0 }
+}
+
+test "a count that spoils nothing can lead to a top-up, by bringing its stage to enough sheets" {
+  var floor = Floor.new(Job { ..learning_leaflet(311), presses: 1 }, 1350)
+  _ = floor.run_batch(:press, 100)
+  expect floor.run_batch(:folder, 31) == [reorder(0, :extend_run, 39)]
+  _ = floor.run_batch(:press, 100)
+
+  // 31 of 710 is 4.37%, at which folding needs 952 sheets after its setup.
+  expect floor.run_batch(:folder, 0) == [reorder(0, :extend_run, 14), reorder(1, :extend_run, 53)]
+}
+
+test "a falling rate takes nothing off an order" {
+  var floor = Floor.new(learning_leaflet(1), 1350)
+  _ = floor.run_batch(:press, 100)
+  _ = floor.run_batch(:folder, 31)
+  _ = floor.run_batch(:press, 100)
+  expect floor.run_batch(:folder, 0).is_empty() and floor.rates().folder == 4.37
+  expect floor.sections.map(section => section.ordered) == [1478, 1478]
+}
+
+test "a jam is made up as it is without learning" (seed: Int) {
+  expect play_with_jam(learning_leaflet(1), seed, :print(1), 100, 80).reorders
+    == [reorder(1, :extend_run, 100)]
 }

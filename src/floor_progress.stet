@@ -4,7 +4,7 @@ part of floor
 // This holds of a new floor, and starting a batch or recording a count keeps it.
 spec fn Floor.is_ready(self, goal: Int) -> Bool {
   every section in @sections {
-    top_ups.is_settled(@job, section, @binder, goal)
+    top_ups.is_settled(@job, @rates(), section, @binder, goal)
       and not top_ups.awaits_needless_setup(@job, section, @binder, goal)
       and is_tidy(@job, section)
   }

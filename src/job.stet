@@ -33,6 +33,8 @@ pub data Terms {
   cost_per_thousand: Price,  // This is paid on all that's fed in, whether or not it's spoiled.
 }
 
+pub fn Terms.at_rate(self, waste_percent: Allowance) -> Terms { Terms { ..self, waste_percent } }
+
 // How the worker learns from the waste that the counts show.
 pub data Learning {
   after: Quantity = 1000,       // A stage counts this many sheets before its waste is believed.

@@ -1,6 +1,6 @@
 // Jobs and shops that the tests share.
 import ./estimate
-import ./job { Allowance, Job, Percent, Quantity, SectionSpec, Sheets, Terms }
+import ./job { Allowance, Job, Learning, Percent, Quantity, SectionSpec, Sheets, Terms }
 import ./stand_ins { Behavior, Jam, Shop, Waste }
 
 pub fn terms(setup_sheets: Sheets, waste_percent: Allowance) -> Terms {
@@ -38,6 +38,7 @@ pub fn steady_shop(take jams: List<Jam> = []) -> Shop {
 // Jobs that are small enough for setups, rounding and the end of the paper to matter often.
 pub type Few = Int where 0 <= it <= 6
 pub type SmallTerms { setup_sheets: Few, tens_of_percent: Few }
+pub type SmallLearning { after: Few, tolerance: Few }
 pub type Spares = List<u8> where 1 <= it.size <= 3
 
 pub data SmallJob {
@@ -50,9 +51,14 @@ pub data SmallJob {
   extra_folders: Few,
   batch_size: Few,
   cushion: Few,
+  learning: SmallLearning?,
 }
 
 fn SmallTerms.terms(self) -> Terms { terms(@setup_sheets, Percent.units(@tens_of_percent * 1000)) }
+
+fn SmallLearning.learning(self) -> Learning {
+  Learning { after: 1 + 4 * @after, jam_percent: Percent.units(@tolerance * 1500) }
+}
 
 pub fn SmallJob.job(self) -> Job {
   job = Job {
@@ -64,6 +70,7 @@ pub fn SmallJob.job(self) -> Job {
     folders: 1 + @extra_folders,
     batch_size: 1 + 3 * @batch_size,
     cushion: @cushion,
+    learning: @learning?.learning(),
   }
 
   needed = estimate.starting_quantities(job).to_print

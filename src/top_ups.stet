@@ -3,6 +3,7 @@ import ./estimate { expected_good, sheets_to_feed }
 import ./job { Job, Terms }
 import ./section { Section }
 import ./station { Station }
+import ./waste { Rates }
 
 // `cancel_setup` takes back all the sheets of a rerun that hasn't reached a press.
 pub type Kind = extend_run | new_setup | cancel_setup
@@ -21,14 +22,16 @@ pub spec fn TopUp.added_runs(self) -> Int {
 }
 
 // The booklets that a section should make if `extra` more sheets were ordered, and waste from now
-// on matched the allowances. It works forward, and takes in every sheet wherever it is.
-pub spec fn forecast(job: Job, section: Section, binder: Station, extra: Int) -> Int {
+// on matched the rates. It works forward, and takes in every sheet wherever it is.
+pub spec fn forecast(job: Job, rates: Rates, section: Section, binder: Station, extra: Int) -> Int {
+  press = job.press.at_rate(rates.press)
+  folder = job.folder.at_rate(rates.folder)
   to_print = extra + section.ordered - section.press.good - section.press.spoiled
-  printed = section.press.good + expected_good(job.press, to_print, section.press.machine is none)
+  printed = section.press.good + expected_good(press, to_print, section.press.machine is none)
   to_fold = printed - section.folder.good - section.folder.spoiled
-  folded = section.folder.good + expected_good(job.folder, to_fold, section.folder.machine is none)
+  folded = section.folder.good + expected_good(folder, to_fold, section.folder.machine is none)
   to_bind = folded - binder.good - binder.spoiled
-  binder.good + expected_good(job.binder, to_bind, binder.machine is none)
+  binder.good + expected_good(job.binder.at_rate(rates.binder), to_bind, binder.machine is none)
 }
 
 // The same, if nothing more were spoiled except by the setups that are due.
@@ -56,20 +59,23 @@ pub fn best_case(job: Job, section: Section, binder: Station, extra: Int) -> Int
 
 // The sheets that have yet to be ordered for a section to make `booklets`. It works backward, and
 // at each stage takes off the sheets that are already there.
-fn shortage(job: Job, section: Section, binder: Station, booklets: Int) -> Int {
+fn shortage(job: Job, rates: Rates, section: Section, binder: Station, booklets: Int) -> Int {
   require binder.fed <= section.folder.good
   claim result >= 0
   claim every extra: Int {
     if extra >= 0 {
-      (forecast(job, section, binder, extra) >= booklets) == (extra >= result)
+      (forecast(job, rates, section, binder, extra) >= booklets) == (extra >= result)
     }
   }
 
-  to_bind = sheets_to_feed(job.binder, booklets - binder.good, binder.needs_setup())
+  press = job.press.at_rate(rates.press)
+  folder = job.folder.at_rate(rates.folder)
+  to_bind =
+    sheets_to_feed(job.binder.at_rate(rates.binder), booklets - binder.good, binder.needs_setup())
   at_binder = section.folder.good - binder.fed + binder.running
-  to_fold = sheets_to_feed(job.folder, to_bind - at_binder, section.folder.needs_setup())
+  to_fold = sheets_to_feed(folder, to_bind - at_binder, section.folder.needs_setup())
   at_folder = section.unfolded() + section.folder.running
-  to_print = sheets_to_feed(job.press, to_fold - at_folder, section.press.needs_setup())
+  to_print = sheets_to_feed(press, to_fold - at_folder, section.press.needs_setup())
   at_press = section.unprinted() + section.press.running
   max(to_print - at_press, 0)
 }
@@ -84,12 +90,18 @@ pub spec fn awaits_needless_setup(job: Job, section: Section, binder: Station, g
 
 // There's nothing to order if there's no paper, or if the count is safe or, off the press,
 // possible.
-pub spec fn is_settled(job: Job, section: Section, binder: Station, goal: Int) -> Bool {
+pub spec fn is_settled(
+  job: Job,
+  rates: Rates,
+  section: Section,
+  binder: Station,
+  goal: Int,
+) -> Bool {
   if section.ordered == section.stock { return true }
   if section.press.machine is none and section.press.fed == section.ordered {
     without_waste(job, section, binder, 0) >= goal
   } else {
-    forecast(job, section, binder, 0) >= goal
+    forecast(job, rates, section, binder, 0) >= goal
   }
 }
 
@@ -98,29 +110,30 @@ pub spec fn is_settled(job: Job, section: Section, binder: Station, goal: Int) -
 // paper.
 pub spec fn was_needed(
   job: Job,
+  rates: Rates,
   section: Section,
   binder: Station,
   goal: Int,
   sheets: Int,
 ) -> Bool {
   sheets > 0
-    and forecast(job, section, binder, -sheets) < goal
-    and forecast(job, section, binder, -1) < goal + job.cushion
-    and (forecast(job, section, binder, 0) >= goal + job.cushion
+    and forecast(job, rates, section, binder, -sheets) < goal
+    and forecast(job, rates, section, binder, -1) < goal + job.cushion
+    and (forecast(job, rates, section, binder, 0) >= goal + job.cushion
       or section.ordered == section.stock)
 }
 
 // Extending a run is cheap, so that's done as soon as the forecast falls short of `goal`. Another
 // setup isn't, so it waits until the sheets in progress couldn't reach the goal with any luck.
-pub fn decide(job: Job, section: Section, binder: Station, goal: Int) -> TopUp? {
+pub fn decide(job: Job, rates: Rates, section: Section, binder: Station, goal: Int) -> TopUp? {
   require binder.fed <= section.folder.good
-  claim (result is none) == is_settled(job, section, binder, goal)
+  claim (result is none) == is_settled(job, rates, section, binder, goal)
 
   // A top-up covers the goal and the cushion if the paper allows, with not a sheet to spare.
   claim if result is some(top_up) {
     1 <= top_up.sheets <= section.stock - section.ordered
-      and forecast(job, section, binder, top_up.sheets - 1) < goal + job.cushion
-      and (forecast(job, section, binder, top_up.sheets) >= goal + job.cushion
+      and forecast(job, rates, section, binder, top_up.sheets - 1) < goal + job.cushion
+      and (forecast(job, rates, section, binder, top_up.sheets) >= goal + job.cushion
         or section.ordered + top_up.sheets == section.stock)
   }
 
@@ -134,7 +147,7 @@ pub fn decide(job: Job, section: Section, binder: Station, goal: Int) -> TopUp? 
   claim if result is some(top_up) and top_up.kind is :extend_run { section.has_open_run() }
 
   is_short = if section.has_open_run() {
-    shortage(job, section, binder, goal) > 0
+    shortage(job, rates, section, binder, goal) > 0
   } else {
     best_case(job, section, binder, 0) < goal
   }
@@ -142,22 +155,22 @@ pub fn decide(job: Job, section: Section, binder: Station, goal: Int) -> TopUp? 
   if not is_short or section.spare_paper() == 0 { return none }
   TopUp {
     kind: if section.has_open_run() { :extend_run } else { :new_setup },
-    sheets: min(shortage(job, section, binder, goal + job.cushion), section.spare_paper()),
+    sheets: min(shortage(job, rates, section, binder, goal + job.cushion), section.spare_paper()),
   }
 }
 
 // Orders what `decide` calls for. But the goal can fall while a rerun waits for a press, so this
 // cancels one that's no longer needed.
-pub fn apply(job: Job, edit section: Section, binder: Station, goal: Int) -> TopUp? {
+pub fn apply(job: Job, rates: Rates, edit section: Section, binder: Station, goal: Int) -> TopUp? {
   require binder.fed <= section.folder.good
 
-  // One shortage is never ordered twice: until more is spoiled, there's nothing left to order.
-  claim decide(job, section, binder, goal) is none
+  // One shortage is never ordered twice: until another count, there's nothing left to order.
+  claim decide(job, rates, section, binder, goal) is none
   claim section.ordered == old section.ordered + (result?.added_sheets() else 0)
   claim if awaits_needless_setup(job, old section, binder, goal) {
     result?.kind == :cancel_setup and section.ordered == section.press.fed
   } else {
-    result == decide(job, old section, binder, goal)
+    result == decide(job, rates, old section, binder, goal)
   }
 
   waiting = section.unprinted()
@@ -166,7 +179,7 @@ pub fn apply(job: Job, edit section: Section, binder: Station, goal: Int) -> Top
     return TopUp { kind: :cancel_setup, sheets: waiting }
   }
 
-  top_up = try decide(job, section, binder, goal)
+  top_up = try decide(job, rates, section, binder, goal)
   section.order(top_up.sheets)
   top_up
 }

@@ -1,5 +1,6 @@
 import ./job { Sheets }
 import ./samples { leaflet }
+import ./waste { allowances }
 
 // A leaflet's section after its first 500 sheets, on which 100 spoils are allowed.
 fn on_the_press(spoiled: Int, stock: Sheets = 5000) -> Section {
@@ -18,8 +19,10 @@ fn off_the_press(good: Int) -> Section {
   section
 }
 
-fn decision(section: Section, cushion: Sheets = 0) -> TopUp? {
-  decide(Job { ..leaflet(), cushion }, section, Station.new(), 900)
+const allowed = Rates { press: 20, folder: 0, binder: 0 }
+
+fn decision(section: Section, cushion: Sheets = 0, rates: Rates = allowed) -> TopUp? {
+  decide(Job { ..leaflet(), cushion }, rates, section, Station.new(), 900)
 }
 
 test "waste within the allowance orders nothing" {
@@ -38,14 +41,14 @@ test "a run that has left the press takes another setup, once the count is out o
 
 test "no setup is paid for on a forecast that luck could still beat" {
   job = Job { ..leaflet(), folder: samples.terms(90, 10) }
-  expect shortage(job, off_the_press(1000), Station.new(), 900) > 0
-  expect decide(job, off_the_press(1000), Station.new(), 900) is none
+  expect shortage(job, allowances(job), off_the_press(1000), Station.new(), 900) > 0
+  expect decide(job, allowances(job), off_the_press(1000), Station.new(), 900) is none
 }
 
 test "a shortage isn't ordered again as its top-up moves through the shop" {
   job = leaflet()
   var section = off_the_press(920)
-  expect apply(job, edit section, Station.new(), 900)?.sheets == 200
+  expect apply(job, allowances(job), edit section, Station.new(), 900)?.sheets == 200
   expect decision(section) is none
   _ = section.start_folding(job, 1)
   _ = section.start_printing(job, 1)
@@ -57,4 +60,21 @@ test "a shortage isn't ordered again as its top-up moves through the shop" {
 test "a top-up stops at the end of the paper" {
   expect decision(on_the_press(180, stock: 1360))?.sheets == 10
   expect decision(on_the_press(180, stock: 1350)) is none
+}
+
+test "a run on the press is extended for a higher rate at any stage" {
+  // 750 sheets are still to print, and 400 are good.
+  (rates, sheets) = each(
+    (Rates { ..allowed, press: 40 }, 250),
+    (Rates { ..allowed, folder: 9 }, 113),
+    (Rates { ..allowed, binder: 10 }, 125),
+  )
+
+  expect decision(on_the_press(100), rates: rates) == TopUp { kind: :extend_run, sheets }
+}
+
+test "the rates size another setup, but don't call for one" {
+  rates = Rates { press: 50, folder: 20, binder: 10 }
+  expect decision(off_the_press(1000), rates: rates) is none
+  expect decision(off_the_press(999), rates: rates) == TopUp { kind: :new_setup, sheets: 808 }
 }
