@@ -3,8 +3,9 @@ import unicode
 import ./costs
 import ./estimate { Estimate }
 import ./floor { Machine, Step }
-import ./job { Job, Money }
+import ./job { Job, Money, Percent }
 import ./outcome { Outcome, Tally }
+import ./waste { Rates }
 import ./worker { Event }
 
 pub fn estimate_text(job: Job, estimated: Estimate) -> Text {
@@ -88,15 +89,16 @@ fn cost_table(job: Job, estimated: Estimate, outcome: Outcome) -> Text {
   columns(rows)
 }
 
-// Returns a line for a setup, or one for a count with a line below it for each top-up.
+// Returns a line for a setup, or one for a count with its forecasts and top-ups below it.
 pub fn event_lines(job: Job, event: Event) -> List<Text> {
   match event {
     :set_up(machine, step) => ["{machine_name(machine)} sets up for {subject(job, step)}"]
-    :topped_up(machine, batch, spoiled, reorders) => {
+    :topped_up(machine, batch, spoiled, rates, reorders) => {
       loss = "{spoiled.with_commas()} of {batch.feed.sheets.with_commas()}"
       var lines: List<Text> = [
         "{machine_name(machine)} spoiled {loss} ({subject(job, batch.step)})",
       ]
+      lines.append(forecast_lines(job, rates))
       for reorder in reorders {
         name = job.sections[reorder.section].name
         sheets = counted(reorder.top_up.sheets, "sheet")
@@ -110,6 +112,24 @@ pub fn event_lines(job: Job, event: Event) -> List<Text> {
       lines
     }
   }
+}
+
+// Returns a line for each stage that's forecast above its allowance.
+fn forecast_lines(job: Job, rates: Rates) -> List<Text> {
+  stages = [
+    ("printing", rates.press, job.press.waste_percent),
+    ("folding", rates.folder, job.folder.waste_percent),
+    ("binding", rates.binder, job.binder.waste_percent),
+  ]
+
+  var lines = List<Text>()
+  for (stage, rate, allowed) in stages {
+    if rate > allowed {
+      lines.push("  forecasting {stage} waste at {percent(rate)} (allowed {percent(allowed)})")
+    }
+  }
+
+  lines
 }
 
 fn machine_name(machine: Machine) -> Text { "{machine.stage.name} {machine.number}" }
@@ -127,6 +147,8 @@ fn heading(job: Job) -> Text {
 }
 
 fn money(amount: Money) -> Text { amount.text().with_commas() }
+
+fn percent(rate: Percent) -> Text { "{rate}%" }
 
 fn counted(count: Int, noun: Str) -> Text {
   "{count.with_commas()} {noun}{if count == 1 { "" } else { "s" }}"

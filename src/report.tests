@@ -85,10 +85,29 @@ test "a count that tops up several sections names each of them" {
     Reorder { section: 1, top_up: TopUp { kind: :extend_run, sheets: 1 } },
   ]
 
-  event: Event = :topped_up(Machine { stage: :binder, number: 1 }, batch, 30, reorders)
+  rates = waste.allowances(leaflet())
+  event: Event = :topped_up(Machine { stage: :binder, number: 1 }, batch, 30, rates, reorders)
   expect event_lines(leaflet(), event) == [
     "binder 1 spoiled 30 of 900 (booklets)",
     "  paying for another setup to print 250 sheets of cover",
     "  extending the run of text by 1 sheet",
   ]
+}
+
+test "the stages that are forecast above their allowances come between a count and its top-ups" {
+  job = Job { ..leaflet(), folder: samples.terms(90, 2), binder: samples.terms(10, 1.5) }
+  batch = Batch { step: :fold(0), feed: Feed { after: 90, sheets: 100, begins_with_setup: true } }
+  reorder = Reorder { section: 1, top_up: TopUp { kind: :extend_run, sheets: 9 } }
+  rates = Rates { press: 20.01, folder: 10, binder: 3.5 }
+  event: Event = :topped_up(Machine { stage: :folder, number: 2 }, batch, 10, rates, [reorder])
+  expect event_lines(job, event) == [
+    "folder 2 spoiled 10 of 100 (cover)",
+    "  forecasting printing waste at 20.01% (allowed 20.00%)",
+    "  forecasting folding waste at 10.00% (allowed 2.00%)",
+    "  forecasting binding waste at 3.50% (allowed 1.50%)",
+    "  extending the run of text by 9 sheets",
+  ]
+
+  expect forecast_lines(job, Rates { ..rates, press: 20, binder: 1.5 })
+    == ["  forecasting folding waste at 10.00% (allowed 2.00%)"]
 }

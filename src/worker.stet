@@ -5,8 +5,11 @@ import ./floor { Batch, Floor, Machine, Reorder, Step }
 import ./job { Job }
 import ./machines { Machines }
 import ./outcome { Outcome }
+import ./waste { Rates }
 
-pub type Event = set_up(Machine, Step) | topped_up(Machine, Batch, spoiled: Int, List<Reorder>)
+pub type Event =
+  | set_up(Machine, Step)
+  | topped_up(Machine, Batch, spoiled: Int, Rates, List<Reorder>)
 
 // Hears of the events that cost money, as they happen.
 pub port Progress {
@@ -26,10 +29,11 @@ fn Dispatcher.assign(edit self, machine: Machine) -> Assignment? {
   :run(try @floor.start_batch(machine))
 }
 
-fn Dispatcher.record(edit self, step: Step, spoiled: Int) -> List<Reorder> {
+// The rates come with the top-ups that they sized, since the next count may change them.
+fn Dispatcher.record(edit self, step: Step, spoiled: Int) -> (Rates, List<Reorder>) {
   reorders = @floor.record(step, spoiled)
   counted.wake_all()
-  reorders
+  (@floor.rates(), reorders)
 }
 
 fn Dispatcher.finish_batch(edit self, step: Step, spoiled: Int) {
@@ -79,7 +83,9 @@ fn operate(machine: Machine) {
     }
 
     if tasks.is_canceled() { return Dispatch.finish_batch(batch.step, spoiled) }
-    reorders = Dispatch.record(batch.step, spoiled)
-    if not reorders.is_empty() { Progress.note(:topped_up(machine, batch, spoiled, reorders)) }
+    (rates, reorders) = Dispatch.record(batch.step, spoiled)
+    if not reorders.is_empty() {
+      Progress.note(:topped_up(machine, batch, spoiled, rates, reorders))
+    }
   }
 }

@@ -1,7 +1,7 @@
 import random
 import sim
 import ./costs { Work }
-import ./job { SectionSpec }
+import ./job { Learning, SectionSpec }
 import ./samples { SmallJob, leaflet, steady_shop }
 import ./stand_ins { Jam, StandIns }
 
@@ -48,6 +48,27 @@ test "two jams at once are each ordered once, however the tasks take turns" {
     expect ran.finished == 900 and ran.usage.paper == [1450, 1550]
     expect ran.usage.press == Work { setups: 2, fed: 3000 }
   }
+}
+
+test "two presses that count at once share one rate, and each top-up comes with its own" {
+  // Each press spoils 148 of its first 500, and then just the 20% that's allowed.
+  job = Job { ..leaflet(), learning: Learning { after: 1000, jam_percent: 50 } }
+  shop = steady_shop([
+    Jam { stage: :press, section: "cover", at: 101, spoils: 60 },
+    Jam { stage: :press, section: "text", at: 101, spoils: 60 },
+  ])
+
+  with Machines = StandIns.new(job, shop, 1, 1) {
+    ran = simulate(only: [], () => run(job, estimate.of(job)))
+    expect ran.finished == 900 and ran.usage.paper == [1521, 1521]
+  }
+
+  orders = Progress.events.filter_map(event => {
+    :topped_up(_, _, _, rates, reorders) = event else return none
+    (rates.press.units, reorders.map(reorder => reorder.top_up.sheets).sorted())
+  })
+
+  expect orders.sorted() == [(2000, [60]), (2960, [111, 171])]
 }
 
 // Machines that keep their own piles of sheets, and fail the test if they're given any that don't
