@@ -3,6 +3,7 @@ import json
 import tasks
 import unix
 import server/scenarios { CommandResult, run_command, start_command, write_file }
+import ./job { Learning }
 import ./samples { leaflet, steady_shop, wasting }
 import ./stand_ins { Behavior, Jam }
 
@@ -158,6 +159,35 @@ test "Ctrl-C, a request to end or a hangup stops the run, which still reports" w
     process.signal(signal)
     expect process.wait_for_exit(1s) == exit_code
     expect process.stdout().contains("Finished 0 booklets, 900 short: the run was stopped.")
+  })
+}
+
+test "a stopped run ends with its waste, in which the batches written off are jams" with scenarios {
+  with_tool(() => {
+    // By then each press is on its second batch, and each folder on its first.
+    write_file("job", json.encode(Job { ..leaflet(), learning: Learning {} }))
+    write_file("shop", json.encode(steady_shop()))
+    process = start_command("run job shop --speed 1")
+    _ = tasks.sleep(17m)
+    process.signal(:int)
+    expect process.wait_for_exit(1s) == 130
+    expected = """
+
+
+      Waste     Allowed    Seen  Forecast  Sheets  Spoiled  Jams  Lost in jams
+      Printing   20.00%  20.00%    20.00%   1,000      200     2         1,000
+      Folding     0.00%       -     0.00%       0        0     2           620
+      Binding     0.00%       -     0.00%       0        0     0             0
+
+      """
+    expect process.stdout().ends_with(expected)
+  })
+}
+
+test "learning doesn't change the estimate" with scenarios {
+  with_tool(() => {
+    expect estimate_changed(`"title"`, `"learning":{"after":1},"title"`)
+      == run_command("estimate job")
   })
 }
 

@@ -3,6 +3,7 @@ import ./costs { Usage, Work }
 import ./floor { Floor }
 import ./section { Section }
 import ./station { Station }
+import ./waste { WasteLog }
 
 // Where one section's sheets went.
 pub type Tally {
@@ -23,12 +24,19 @@ pub type Tally {
 pub type Ending = filled | out_of_paper | stopped
 
 // `tallies` is in the order of the job's sections.
-pub data Outcome { ending: Ending, finished: Int, tallies: List<Tally>, usage: Usage }
+pub data Outcome {
+  ending: Ending,
+  finished: Int,
+  tallies: List<Tally>,
+  usage: Usage,
+  waste_log: WasteLog?,
+}
 
 pub fn of(floor: Floor, was_stopped: Bool) -> Outcome {
   require floor.binder.running == 0
   require floor.sections.all(section => section.press.running == 0 and section.folder.running == 0)
   claim result.finished == floor.binder.good and result.tallies.size == floor.sections.size
+  claim result.waste_log == floor.waste_log
   claim (result.ending is :filled) == (result.finished == floor.job.booklets)
   claim if result.ending is :out_of_paper { floor.is_over() and not was_stopped }
   claim if result.ending is :stopped { was_stopped or not floor.is_over() }
@@ -63,7 +71,8 @@ pub fn of(floor: Floor, was_stopped: Bool) -> Outcome {
   }
 
   tallies = floor.sections.map(section => tally(section, floor.binder))
-  Outcome { ending: ending_of(floor, was_stopped), finished: floor.binder.good, tallies, usage }
+  ending = ending_of(floor, was_stopped)
+  Outcome { ending, finished: floor.binder.good, tallies, usage, waste_log: floor.waste_log }
 }
 
 // A stop writes off the batches that were running. That can use up the paper, but isn't the reason.

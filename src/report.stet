@@ -5,7 +5,7 @@ import ./estimate { Estimate }
 import ./floor { Machine, Step }
 import ./job { Job, Money, Percent }
 import ./outcome { Outcome, Tally }
-import ./waste { Rates }
+import ./waste { Rates, StageLog, WasteLog }
 import ./worker { Event }
 
 pub fn estimate_text(job: Job, estimated: Estimate) -> Text {
@@ -25,7 +25,9 @@ pub fn estimate_text(job: Job, estimated: Estimate) -> Text {
 pub fn outcome_text(job: Job, estimated: Estimate, outcome: Outcome) -> Text {
   sheets = sheets_table(job, estimated, outcome)
   prices = cost_table(job, estimated, outcome)
-  [heading(job) + verdict(job, outcome), sheets, prices].join("\n")
+  var parts: List<Text> = [heading(job) + verdict(job, outcome), sheets, prices]
+  if outcome.waste_log is some(log) { parts.push(waste_table(log)) }
+  parts.join("\n")
 }
 
 fn verdict(job: Job, outcome: Outcome) -> Text {
@@ -87,6 +89,28 @@ fn cost_table(job: Job, estimated: Estimate, outcome: Outcome) -> Text {
   }
 
   columns(rows)
+}
+
+fn waste_table(log: WasteLog) -> Text {
+  columns([
+    ["Waste", "Allowed", "Seen", "Forecast", "Sheets", "Spoiled", "Jams", "Lost in jams"],
+    waste_row("Printing", log.press),
+    waste_row("Folding", log.folder),
+    waste_row("Binding", log.binder),
+  ])
+}
+
+fn waste_row(label: Str, log: StageLog) -> List<Text> {
+  [
+    label,
+    percent(log.allowed),
+    if log.seen() is some(seen) { percent(seen) } else { "-" },
+    percent(log.rate()),
+    log.sheets.with_commas(),
+    log.spoiled.with_commas(),
+    log.jams.with_commas(),
+    log.lost_in_jams.with_commas(),
+  ]
 }
 
 // Returns a line for a setup, or one for a count with its forecasts and top-ups below it.

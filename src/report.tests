@@ -2,7 +2,7 @@ import tasks
 import ./costs { Usage, Work }
 import ./floor { Batch, Reorder }
 import ./machines { Machines }
-import ./samples { SmallJob, leaflet, wasting }
+import ./samples { SmallJob, SmallLearning, leaflet, wasting }
 import ./stand_ins { Shop, StandIns }
 import ./station { Feed }
 import ./top_ups { TopUp }
@@ -45,6 +45,34 @@ test "whenever a run ends, the printed rows are its tallies, and add up across a
   }
 }
 
+// The sheets that the waste table's row accounts for as spoiled. Its percentages aren't counts.
+fn printed_waste(text: Str, label: Str) -> Int {
+  table_text = text.cut_text("Lost in jams").1 else panic("there's no waste table")
+  [_, spoiled, _, lost_in_jams] = printed_counts(table_text, label) else panic("a row is short")
+  spoiled + lost_in_jams
+}
+
+test "whenever a run ends, the waste table and the setups add up to what each stage spoiled" (
+  small: SmallJob,
+  learning: SmallLearning,
+  seed: Int,
+  minutes: u8,
+) {
+  job = SmallJob { ..small, learning }.job()
+  estimated = estimate.of(job)
+  shop = Shop { press: wasting(0, 60), folder: wasting(0, 60), binder: wasting(0, 60) }
+  with Machines = StandIns.new(job, shop, seed, 1) {
+    ran = tasks.limit_waits(1m * Int(minutes), () => worker.run(job, estimated))
+    printed = outcome_text(job, estimated, ran)
+    expect printed_waste(printed, "Printing") + ran.usage.press.setups * job.press.setup_sheets
+      == ran.tallies.sum(tally => tally.spoiled_printing)
+    expect printed_waste(printed, "Folding") + ran.usage.folder.setups * job.folder.setup_sheets
+      == ran.tallies.sum(tally => tally.spoiled_folding)
+    expect printed_waste(printed, "Binding") + ran.usage.binder.setups * job.binder.setup_sheets
+      == ran.tallies[0].spoiled_binding
+  }
+}
+
 fn ended(ending: outcome.Ending, finished: Int) -> Outcome {
   usage = Usage {
     paper: [20_000, 1350],
@@ -53,7 +81,7 @@ fn ended(ending: outcome.Ending, finished: Int) -> Outcome {
     binder: Work { setups: 0, fed: 0 },
   }
 
-  Outcome { ending, finished, tallies: [], usage }
+  Outcome { ending, finished, tallies: [], usage, waste_log: none }
 }
 
 test verdict {
