@@ -1,9 +1,9 @@
 // The state of a whole order. It hands each free machine its next batch, and acts on each count.
 // It never waits, so its rules hold in whatever order the machines finish.
-part floor_progress
+part floor_learning, floor_progress
 
 import ./estimate
-import ./job { Job, Stage, Terms, whole }
+import ./job { Allowance, Job, Stage, Terms, whole }
 import ./section { Section }
 import ./station { Feed, Station }
 import ./top_ups { TopUp }
@@ -80,6 +80,19 @@ pub type Floor {
 
   claim has_machine(@job, :binder, @binder.machine else 1)
 
+  // A job that learns does so by its own terms, and from nothing but counts.
+  claim if @waste_log is some(log) { log.is_for(@job) } else { @job.learning is none }
+  claim every method except [finish_batch, record] { @waste_log == old @waste_log }
+
+  // Each sheet that a stage spoiled is in its log or went on a setup.
+  claim if @waste_log is some(log) {
+    log.press.spoiled + log.press.lost_in_jams
+        == @sections.sum(section => running_waste(@job.press, section.press))
+      and log.folder.spoiled + log.folder.lost_in_jams
+        == @sections.sum(section => running_waste(@job.folder, section.folder))
+      and log.binder.spoiled + log.binder.lost_in_jams == running_waste(@job.binder, @binder)
+  }
+
   // The binder is set up once.
   claim @binder.setups == if @binder.machine is none { 0 } else { 1 }
 
@@ -99,6 +112,7 @@ spec fn was_canceled(
 pub fn Floor.new(job: Job, starting_quantity: Int) -> Floor {
   require starting_quantity > 0
   claim result.job == job
+  claim result.has_kept_to_allowances()
   claim every section in result.sections {
     section.ordered == starting_quantity
       and section.runs() == 1
@@ -141,7 +155,17 @@ fn numbered(stage: Stage, count: Int) -> List<Machine> {
 }
 
 // The waste that's forecast from now on.
-pub fn Floor.rates(self) -> Rates { @waste_log?.rates() else waste.allowances(@job) }
+pub fn Floor.rates(self) -> Rates {
+  claim if @has_kept_to_allowances() { result == waste.allowances(@job) }
+  claim is_in_bounds(@job, @job.press, result.press)
+    and is_in_bounds(@job, @job.folder, result.folder)
+    and is_in_bounds(@job, @job.binder, result.binder)
+  claim if @waste_log is some(log) {
+    result == Rates { press: log.press.rate, folder: log.folder.rate, binder: log.binder.rate }
+  }
+
+  @waste_log?.rates() else waste.allowances(@job)
+}
 
 // The booklets that a section should make if waste from now on matched those rates.
 spec fn Floor.forecast(self, section: Section) -> Int {
@@ -287,6 +311,12 @@ spec fn is_within(terms: Terms, station: Station, spoiled: Int) -> Bool {
 // Takes the count of the batch that's running for `step` and learns from it, but orders nothing.
 pub fn Floor.finish_batch(edit self, step: Step, spoiled: Int) {
   claim is_counted(old self, self, step, spoiled)
+  claim is_learned(old self, self, step, spoiled)
+  claim if (old self).is_jam(step, spoiled) { @rates() == old @rates() }
+  claim if (old self).has_kept_to_allowances() and (old self).is_allowed(step, spoiled) {
+    @has_kept_to_allowances()
+  }
+
   claim if (old self).is_allowed(step, spoiled) and @rates() == old @rates() {
     every at, section in @sections {
       @forecast(section) >= (old self).forecast((old @sections)[at])
@@ -306,11 +336,42 @@ pub fn Floor.finish_batch(edit self, step: Step, spoiled: Int) {
     :fold(at) => @sections[at].finish_folding(spoiled)
     :bind => @binder.finish(spoiled)
   }
+
+  spec rates = old @rates()
+  spec was_allowed = (old self).is_allowed(step, spoiled)
+  prove if was_allowed { top_ups.has_kept_to(rates.binder, old @binder, @binder) }
+  prove every at, section in @sections {
+    if was_allowed {
+      top_ups.has_kept_to(rates.press, (old @sections)[at].press, section.press)
+    }
+  }
+
+  prove every at, section in @sections {
+    if was_allowed {
+      top_ups.has_kept_to(rates.folder, (old @sections)[at].folder, section.folder)
+    }
+  }
+
+  prove every at, section in @sections {
+    if was_allowed {
+      top_ups.forecast(@job, rates, section, @binder, 0) >= (old self).forecast((old @sections)[at])
+    }
+  } by {
+    top_ups.count_keeps_forecast(@job, rates, (old @sections)[at], old @binder, section, @binder)
+  }
 }
 
 // Takes a count, and returns the top-ups that it led to.
 pub fn Floor.record(edit self, step: Step, spoiled: Int) -> List<Reorder> {
   claim is_counted(old self, self, step, spoiled)
+  claim is_learned(old self, self, step, spoiled)
+  claim if (old self).is_jam(step, spoiled) { @rates() == old @rates() }
+
+  // While every batch is within its allowance, the rates stay as they are.
+  claim if (old self).has_kept_to_allowances() and (old self).is_allowed(step, spoiled) {
+    @has_kept_to_allowances() and @rates() == old @rates()
+  }
+
   claim if (old self).is_ready(old @goal()) { @is_ready(@goal()) }
 
   // Afterward there's nothing left to order, so the next count can only find a new shortage.
@@ -381,6 +442,10 @@ fn Floor.review(edit self) -> List<Reorder> {
   for at in 0..@sections.size {
     invariant @job == old @job and @binder == old @binder and @sections.size == old @sections.size
     invariant @waste_log == old @waste_log
+    invariant @sections.sum(section => running_waste(@job.press, section.press))
+      == (old @sections).sum(section => running_waste(@job.press, section.press))
+    invariant @sections.sum(section => running_waste(@job.folder, section.folder))
+      == (old @sections).sum(section => running_waste(@job.folder, section.folder))
     invariant every later in at..@sections.size { @sections[later] == (old @sections)[later] }
     invariant every reorder in reorders { reorder.section < at }
     invariant every done in 0..at {
@@ -396,6 +461,7 @@ fn Floor.review(edit self) -> List<Reorder> {
   }
 
   prove @goal() == goal
+  prove @rates() == rates
   reorders
 }
 
@@ -404,6 +470,8 @@ spec fn has_same_counts(a: Section, b: Section) -> Bool {
     and a.press.spoiled == b.press.spoiled
     and a.folder.good == b.folder.good
     and a.folder.spoiled == b.folder.spoiled
+    and a.press.setups == b.press.setups
+    and a.folder.setups == b.folder.setups
 }
 
 // Returns the section after its review, and the top-up that it got.

@@ -33,7 +33,11 @@ pub data Terms {
   cost_per_thousand: Price,  // This is paid on all that's fed in, whether or not it's spoiled.
 }
 
-pub fn Terms.at_rate(self, waste_percent: Allowance) -> Terms { Terms { ..self, waste_percent } }
+pub fn Terms.at_rate(self, waste_percent: Allowance) -> Terms {
+  claim result.waste_percent == waste_percent and result.setup_sheets == @setup_sheets
+
+  Terms { ..self, waste_percent }
+}
 
 // How the worker learns from the waste that the counts show.
 pub data Learning {

@@ -105,7 +105,7 @@ fn waste_row(label: Str, log: StageLog) -> List<Text> {
     label,
     percent(log.allowed),
     if log.seen() is some(seen) { percent(seen) } else { "-" },
-    percent(log.rate()),
+    percent(log.rate),
     log.sheets.with_commas(),
     log.spoiled.with_commas(),
     log.jams.with_commas(),

@@ -1,6 +1,6 @@
 // Decides when a section needs more sheets, and how many.
 import ./estimate { expected_good, sheets_to_feed }
-import ./job { Job, Terms }
+import ./job { Allowance, Job, Terms, whole }
 import ./section { Section }
 import ./station { Station }
 import ./waste { Rates }
@@ -24,17 +24,58 @@ pub spec fn TopUp.added_runs(self) -> Int {
 // The booklets that a section should make if `extra` more sheets were ordered, and waste from now
 // on matched the rates. It works forward, and takes in every sheet wherever it is.
 pub spec fn forecast(job: Job, rates: Rates, section: Section, binder: Station, extra: Int) -> Int {
-  press = job.press.at_rate(rates.press)
-  folder = job.folder.at_rate(rates.folder)
-  to_print = extra + section.ordered - section.press.good - section.press.spoiled
-  printed = section.press.good + expected_good(press, to_print, section.press.machine is none)
-  to_fold = printed - section.folder.good - section.folder.spoiled
-  folded = section.folder.good + expected_good(folder, to_fold, section.folder.machine is none)
-  to_bind = folded - binder.good - binder.spoiled
-  binder.good + expected_good(job.binder.at_rate(rates.binder), to_bind, binder.machine is none)
+  printed = yield_of(job.press.at_rate(rates.press), section.press, extra + section.ordered)
+  folded = yield_of(job.folder.at_rate(rates.folder), section.folder, printed)
+  yield_of(job.binder.at_rate(rates.binder), binder, folded)
 }
 
-// The same, if nothing more were spoiled except by the setups that are due.
+// The good sheets that a station should end with if it takes `supply` in all.
+spec fn yield_of(terms: Terms, station: Station, supply: Int) -> Int {
+  uncounted = supply - station.good - station.spoiled
+  station.good + expected_good(terms, uncounted, station.machine is none)
+}
+
+// Whether a station is as it was, but for any count that lost no more than `rate`.
+pub spec fn has_kept_to(rate: Allowance, before: Station, after: Station) -> Bool {
+  good = after.good - before.good
+  spoiled = after.spoiled - before.spoiled
+  after.machine == before.machine
+    and good >= 0
+    and spoiled >= 0
+    and spoiled * whole <= (good + spoiled) * rate.units
+}
+
+proof fn count_keeps_yield(terms: Terms, before: Station, after: Station) {
+  require has_kept_to(terms.waste_percent, before, after)
+  claim every less: Int, more: Int {
+    if less <= more {
+      yield_of(terms, before, less) <= yield_of(terms, after, more)
+    }
+  }
+}
+
+// A count that's within its stage's rate doesn't lower a forecast.
+pub proof fn count_keeps_forecast(
+  job: Job,
+  rates: Rates,
+  before: Section,
+  binder_before: Station,
+  after: Section,
+  binder_after: Station,
+) {
+  require after.ordered == before.ordered
+  require has_kept_to(rates.press, before.press, after.press)
+  require has_kept_to(rates.folder, before.folder, after.folder)
+  require has_kept_to(rates.binder, binder_before, binder_after)
+  claim forecast(job, rates, after, binder_after, 0)
+    >= forecast(job, rates, before, binder_before, 0)
+
+  count_keeps_yield(job.press.at_rate(rates.press), before.press, after.press)
+  count_keeps_yield(job.folder.at_rate(rates.folder), before.folder, after.folder)
+  count_keeps_yield(job.binder.at_rate(rates.binder), binder_before, binder_after)
+}
+
+// The forecast, if nothing more were spoiled except by the setups that are due.
 pub spec fn without_waste(job: Job, section: Section, binder: Station, extra: Int) -> Int {
   printed = max(extra + section.ordered - lost_at(job.press, section.press), section.press.good)
   folded = max(printed - lost_at(job.folder, section.folder), section.folder.good)

@@ -16,6 +16,7 @@ pub fn allowances(job: Job) -> Rates {
 pub type StageLog {
   pub readonly learning: Learning,
   pub readonly allowed: Allowance,
+  pub readonly rate: Allowance,  // This is the waste to forecast.
   pub readonly sheets: Int = 0,  // These and `spoiled` leave out the batches that were jams.
   pub readonly spoiled: Int = 0,
   pub readonly jams: Int = 0,
@@ -23,14 +24,47 @@ pub type StageLog {
 }
   claim 0 <= @spoiled <= @sheets
   claim @spoiled * whole <= @sheets * max(@allowed.units, @learning.jam_percent.units)
+  claim @allowed <= @rate <= max(@allowed, @learning.jam_percent)
+  claim if @sheets < @learning.after or @is_within_allowance() {
+    @rate == @allowed
+  } else {
+    @is_seen(@rate)
+  }
 
 pub fn StageLog.new(learning: Learning, allowed: Allowance) -> StageLog {
-  StageLog { learning, allowed }
+  StageLog { learning, allowed, rate: allowed }
+}
+
+pub spec fn StageLog.is_jam(self, sheets: Int, spoiled: Int) -> Bool {
+  spoiled * whole > sheets * @learning.jam_percent.units
+    and spoiled * whole > sheets * @allowed.units
+}
+
+// Whether the sheets that have been learned from are within the allowance, taken together.
+pub spec fn StageLog.is_within_allowance(self) -> Bool {
+  @spoiled * whole <= @sheets * @allowed.units
+}
+
+// Whether `after` is `before` with one more batch, which is either all a jam or all learned from.
+pub spec fn is_added(before: StageLog, after: StageLog, sheets: Int, spoiled: Int) -> Bool {
+  if after.learning != before.learning or after.allowed != before.allowed { return false }
+  if before.is_jam(sheets, spoiled) {
+    (after.sheets, after.spoiled) == (before.sheets, before.spoiled)
+      and (after.jams, after.lost_in_jams) == (before.jams + 1, before.lost_in_jams + spoiled)
+  } else {
+    (after.sheets, after.spoiled) == (before.sheets + sheets, before.spoiled + spoiled)
+      and (after.jams, after.lost_in_jams) == (before.jams, before.lost_in_jams)
+  }
 }
 
 // Takes the count of a batch.
 pub fn StageLog.add(edit self, sheets: Int, spoiled: Int) {
   require 0 <= spoiled <= sheets
+  claim is_added(old self, self, sheets, spoiled)
+  claim if (old self).is_jam(sheets, spoiled) { @rate == old @rate }
+  claim if (old self).is_within_allowance() and spoiled * whole <= sheets * @allowed.units {
+    @is_within_allowance()
+  }
 
   if spoiled * whole > sheets * max(@allowed, @learning.jam_percent).units {
     @jams += 1
@@ -38,23 +72,47 @@ pub fn StageLog.add(edit self, sheets: Int, spoiled: Int) {
   } else {
     @sheets += sheets
     @spoiled += spoiled
+    if @sheets >= @learning.after { @rate = max(@allowed, share(@spoiled, @sheets)) }
   }
 }
 
 // The share of the sheets that were spoiled, rounded up. It's none if there are no sheets to go by.
 pub fn StageLog.seen(self) -> Allowance? {
+  claim (result is none) == (@sheets == 0)
+  claim if result is some(seen) { @is_seen(seen) }
+
   if @sheets == 0 { return none }
-  Allowance(Percent.units((@spoiled * whole).ceil_div(@sheets)))
+  share(@spoiled, @sheets)
 }
 
-pub fn StageLog.rate(self) -> Allowance {
-  if @sheets >= @learning.after and @seen() is some(seen) { max(@allowed, seen) } else { @allowed }
+fn share(spoiled: Int, sheets: Int) -> Allowance {
+  Percent.units((spoiled * whole).ceil_div(sheets))
+}
+
+// Whether `rate` is the share of the sheets that were spoiled, rounded up.
+spec fn StageLog.is_seen(self, rate: Percent) -> Bool {
+  (rate.units - 1) * @sheets < @spoiled * whole <= rate.units * @sheets
 }
 
 pub data WasteLog { press: StageLog, folder: StageLog, binder: StageLog }
 
+// Whether a log goes by the job's own settings, and each stage's by its own allowance.
+pub spec fn WasteLog.is_for(self, job: Job) -> Bool {
+  job.learning == @press.learning
+    and @press.learning == @folder.learning == @binder.learning
+    and @press.allowed == job.press.waste_percent
+    and @folder.allowed == job.folder.waste_percent
+    and @binder.allowed == job.binder.waste_percent
+}
+
 // Returns none for a job that doesn't learn.
 pub fn log_for(job: Job) -> WasteLog? {
+  claim if result is some(log) {
+    every stage in [log.press, log.folder, log.binder] {
+      stage.sheets == stage.spoiled == stage.jams == stage.lost_in_jams == 0
+    }
+  }
+
   learning = try job.learning
   WasteLog {
     press: StageLog.new(learning, job.press.waste_percent),
@@ -64,5 +122,5 @@ pub fn log_for(job: Job) -> WasteLog? {
 }
 
 pub fn WasteLog.rates(self) -> Rates {
-  Rates { press: @press.rate(), folder: @folder.rate(), binder: @binder.rate() }
+  Rates { press: @press.rate, folder: @folder.rate, binder: @binder.rate }
 }

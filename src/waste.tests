@@ -32,7 +32,7 @@ test was_jam {
 test "a jam's whole batch is left out of what's learned" {
   log = logged([(100, 10), (100, 50), (30, 30)])
   expect (log.sheets, log.spoiled, log.jams, log.lost_in_jams) == (100, 10, 2, 80)
-  expect log.rate() == 10
+  expect log.rate == 10
 }
 
 test "seen waste goes by the sheets, and is rounded up to a hundredth of a percent" {
@@ -43,13 +43,13 @@ test "seen waste goes by the sheets, and is rounded up to a hundredth of a perce
 }
 
 test "a stage is forecast at its allowance until it has counted enough sheets outside jams" {
-  expect logged([(100, 10), (99, 10)], after: 200).rate() == 2
-  expect logged([(100, 10), (100, 90)], after: 200).rate() == 2
-  expect logged([(100, 10), (100, 10)], after: 200).rate() == 10
+  expect logged([(100, 10), (99, 10)], after: 200).rate == 2
+  expect logged([(100, 10), (100, 90)], after: 200).rate == 2
+  expect logged([(100, 10), (100, 10)], after: 200).rate == 10
 }
 
 test "a rate rises and falls, but not below the allowance" {
-  expect logged([(100, 10), (100, 20)]).rate() == 15
-  expect logged([(100, 10), (100, 0)]).rate() == 5
-  expect logged([(100, 10), (900, 0)]).rate() == 2
+  expect logged([(100, 10), (100, 20)]).rate == 15
+  expect logged([(100, 10), (100, 0)]).rate == 5
+  expect logged([(100, 10), (900, 0)]).rate == 2
 }
