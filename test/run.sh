@@ -53,6 +53,12 @@ expect_text err 'extending the run of cover'
 expect_text err 'paying for another setup to print [0-9]+ sheets of pages 1-16'
 expect_balanced 5000
 
+# A folder that's over its allowance all day is learned from.
+expect_exit 0 "$PROGRAM" run "$examples/catalogue-learning.json" "$examples/worn-folder.json" --speed 36000
+expect_text err '^  forecasting folding waste at [5-7]\.[0-9]{2}% \(allowed 2\.00%\)$'
+expect_text out '^Folding +2\.00% +[56]\.[0-9]{2}% +[56]\.[0-9]{2}% '
+expect_balanced 5000
+
 # Stops the process $1, which hasn't bound anything yet, and checks its report.
 expect_stopped() {
   kill -TERM "$1"
@@ -83,6 +89,16 @@ cat > largest.json <<END
 END
 expect_exit 0 "$PROGRAM" run largest.json "$examples/good-day.json" --speed 100000000 --quiet
 expect_balanced 90000000
+
+# The same with learning, and then with the largest cushion at rates so high that the paper runs out.
+sed 's/"presses"/"learning":{"after":100000000},&/' largest.json > learning.json
+expect_exit 0 "$PROGRAM" run learning.json "$examples/worn-folder.json" --speed 100000000 --quiet
+expect_balanced 90000000
+
+sed 's/"presses"/"cushion":100000000,"learning":{"after":1,"jam_percent":99},&/' largest.json > learning.json
+sed -E 's/(waste_percent": )[0-9.]+/\198/g' "$examples/good-day.json" > ruinous.json
+expect_exit 1 "$PROGRAM" run learning.json ruinous.json --speed 100000000 --quiet
+expect_text out '^Printing +3\.00% +98\.0[01]% +98\.0[01]% '
 
 # Long names make the progress lines fill a pipe that nobody is reading. A stop still reports.
 sed "s/\"name\":\"/&$(printf '%0200d' 0)/g" largest.json > wordy.json
