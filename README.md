@@ -28,6 +28,40 @@ high speeds. Ctrl-C, SIGTERM or a hangup stops a run, which still reports.
 The exit code is 0 if the order was filled, 1 if the paper ran out, 2 for bad input, and 3 if the
 report couldn't be written. A run that's stopped ends by its signal, once it has reported.
 
+## Learning from waste
+
+The worker forecasts at the job's allowances, unless the job has `"learning": {}`. Then, once a
+stage has counted 1,000 sheets, it's forecast at the waste that it has shown, if that's above its
+allowance. Here the catalogue is allowed 2% for folding, but the folders spoil about 6%:
+
+    tmp/main run examples/catalogue.json examples/worn-folder.json
+    tmp/main run examples/catalogue-learning.json examples/worn-folder.json
+
+The first run pays for three more press setups, and costs about 370 over its estimate of 2,430. The
+second extends every run in time, and costs about 90 over:
+
+    folder 1 spoiled 14 of 250 (cover)
+      forecasting folding waste at 6.32% (allowed 2.00%)
+      extending the run of cover by 222 sheets
+      extending the run of pages 1-16 by 225 sheets
+      extending the run of pages 17-32 by 280 sheets
+
+Its report ends by showing the estimator what to allow next time:
+
+    Waste     Allowed   Seen  Forecast  Sheets  Spoiled  Jams  Lost in jams
+    Printing    3.00%  2.10%     3.00%  17,025      357     0             0
+    Folding     2.00%  5.98%     5.98%  16,548      989     0             0
+    Binding     1.50%  0.62%     1.50%   5,031       31     0             0
+
+Seen is Spoiled over Sheets, rounded up, or `-` if Sheets is 0. Those leave out setup sheets and
+jams, and the binder counts sets. Forecast is the rate after the last count. A jam is a batch that
+loses more than both `jam_percent` and its stage's allowance. Its loss is made up, but nothing is
+learned from it.
+
+**Very small batches make ordinary waste look like jams.** One sheet of four is 25%, so with a
+`batch_size` of 4 the same run sees 0.00% at every stage, and counts over 1,300 jams. Use larger
+batches, or raise `jam_percent`.
+
 ## The files
 
 Both are JSON, as in examples/. A **job** is what the estimator knows:
@@ -40,6 +74,7 @@ Both are JSON, as in examples/. A **job** is what the estimator knows:
 | `presses`, `folders` | How many there are (1 by default). There's one binder. |
 | `batch_size` | The most sheets between two counts (250 by default). |
 | `cushion` | How many booklets over the order a top-up aims for (0 by default). A few dozen make for fewer top-ups. |
+| `learning` | Optional. A stage's waste is believed `after` so many sheets outside jams (1 to 100,000,000, and 1,000 by default). `jam_percent` is from 0 to 99 (20 by default). |
 
 A **shop** is what really happens, which the worker learns only from the counts:
 
@@ -61,9 +96,16 @@ that, the most booklets that it could still make.
 - There are never more finished booklets than good copies of the scarcest section, or than were
   ordered.
 - One shortage is never ordered twice. A section gets no top-up if its sheets, wherever they are,
-  should make the count at the allowed waste. A top-up is the fewest sheets that cover the shortage
-  and the cushion, as far as the paper goes, and after it there's nothing left to order. No
-  operation on the floor adds any other sheet to an order.
+  should make the count at the forecast rates. A top-up is the fewest sheets that cover the shortage
+  and the cushion at those rates, as far as the paper goes, and after it there's nothing left to
+  order. No operation on the floor adds any other sheet to an order.
+- Without `learning`, the rates are the allowances. With it, each count is added to its own stage's
+  figures before its top-ups are decided, either as a jam or as sheets to learn from, and nothing
+  else changes them. A stage is forecast at its allowance until it has `after` such sheets, and then
+  at the greater of that and its seen waste, rounded up to a hundredth of a percent.
+- A jam never changes a rate. No rate is below its allowance, or above the greater of that and
+  `jam_percent`.
+- With `learning`, a stage's Spoiled, Lost in jams and setup sheets add up to all that it spoiled.
 - A section takes one press setup, and at most one more for each top-up that's reported as another
   setup. That happens only if the run has left the press, and the sheets in progress couldn't make
   the count even with no more running waste. That's still so when a press takes the rerun, since one
@@ -72,7 +114,8 @@ that, the most booklets that it could still make.
 - The starting quantity is the smallest that fills the order if each stage wastes its allowance, and
   a job fails its estimate just when some section's stock is less.
 - Given that starting quantity, if no batch loses more than its allowance, nothing is topped up, and
-  the paper doesn't run out. An allowance isn't rounded up, so 3% of 250 is 7 sheets.
+  the paper doesn't run out, with or without `learning`. An allowance isn't rounded up, so 3% of 250
+  is 7 sheets.
 - A run counts as over just when the order is filled, or all the paper of some section couldn't make
   one more booklet, and then it stays over. Until it's over or stopped, it can't stall: if nothing
   is running, one of the job's machines gets a batch when it asks.
@@ -93,14 +136,14 @@ These are proved of the code around it:
 
 **Where the proofs stop.** Each is about one step, such as starting a batch or taking a count, and
 covers the calls that return. None follows a whole run. Handing values from one part to the next is
-only tested: the estimate's starting quantity to the floor, a task's count to the shared floor, and
-the outcome to the bill and the printed report.
+only tested: the estimate's starting quantity to the floor, a task's count to the shared floor, the
+rates to the progress lines, and the outcome to the bill and the printed report.
 
 **Checked at run time:** the ranges in a job and a shop, that each count is within its batch, that
 only the job's machines ask for work, and that the machines are empty before the tally is made.
 
 **Only tested:** that a waiting machine is woken, so that a run reaches its end, that the machines
 work at the same time, and that the tally and the bill match what the machines were given. So are
-the price of paper, the estimate's quantities for folding and binding, the report's text and that
-its printed rows add up, the options and defaults, the stand-ins' timing, jams and seeds, and
-stopping by a signal.
+the price of paper, the estimate's quantities for folding and binding, the text of the progress and
+the report, that its printed rows add up, the options and defaults, the stand-ins' timing, jams and
+seeds, and stopping by a signal.
