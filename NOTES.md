@@ -1,7 +1,11 @@
 # Notes
 
 ## Open questions
-None.
+- Should a batch that's within its stage's allowance ever be scrapped? With 3% allowed and a
+  `scrap_percent` of 2, the ticket would scrap a batch that loses 3 of 100. But the starting
+  quantities don't change, so that would take a top-up, which rule 4 forbids. The rule is kept, and
+  so is the batch: a `scrap_percent` below a stage's allowance acts there as the allowance. To scrap
+  such batches, rule 4 would need an exception.
 
 ## Rules that must always hold
 1. There are never more finished booklets than good copies of the scarcest section.
@@ -18,6 +22,8 @@ None.
 6. The customer gets exactly the booklets ordered, unless the paper runs out or the run is stopped.
 7. A jam never changes a forecast rate. No rate is below its stage's allowance, or above the greater
    of that and `jam_percent`.
+8. No sheet of a scrapped batch is bound or left over. They're all counted as spoiled at that stage.
+9. A job without `scrap_percent` scraps nothing.
 
 ## Other rules
 - A job is refused if a section's stock is below its starting quantity.
@@ -26,17 +32,21 @@ None.
 - The forecast rates are the allowances, unless the job has `learning`. Then a stage that has
   counted `after` sheets outside jams is forecast at the greater of its allowance and its seen
   waste.
+- A batch is scrapped if the share of its own sheets that it loses is above both `scrap_percent` and
+  its stage's allowance. That's so even if its count comes as the run is stopped, or once it's over.
 - A batch is a jam if the share of its own sheets that it loses is above both `jam_percent` and its
-  stage's allowance. That goes by the count alone, so a batch that's written off is always a jam.
+  stage's allowance. One that's scrapped or written off loses them all, so it's always a jam.
 - A stage's seen waste is its sheets spoiled over its sheets counted, on all machines and sections,
   without jams or setup sheets, and rounded up to a hundredth of a percent. The binder counts sets.
 - A count is learned from before its top-ups are decided, so even one that spoils nothing can lead
   to a top-up, by bringing its stage to `after`. A falling rate takes nothing off an order.
 - The rates size a rerun, but have no say in whether it's paid for or canceled, or in when the paper
   has run out.
-- A count gets a progress line only if it orders or cancels something. The stages that are then
-  forecast above their allowances are listed below it, whether or not that count moved their rates.
-- `"learning": null` is bad input. A price or percentage may be quoted, as in `"jam_percent": "20"`.
+- A count gets a progress line only if it scraps, orders or cancels something. A batch that lost
+  every sheet has nothing to scrap. The stages that are then forecast above their allowances are
+  listed below the line, whether or not that count moved their rates or led to a top-up.
+- `null` is bad input for `learning` and `scrap_percent`. A price or percentage may be quoted, as in
+  `"jam_percent": "20"`.
 - If one section lacks the paper for the order, the others are topped up only to the most that it
   could still make, plus the cushion.
 - A rerun that's waiting for a press is canceled, and not billed, once the sheets that its section
