@@ -61,6 +61,8 @@ pub data Job {
   // A top-up aims this many booklets over, so that a little more waste is covered.
   cushion: Sheets = 0,
   learning: Learning? = none,  // Without it, waste is always forecast at the allowances.
+  // A batch that loses more than this and its allowance is thrown out whole.
+  scrap_percent: Allowance? = none,
 } where has_distinct_names(sections), "two sections have the same name"
 
 pub Job is Json { null_is_none = false }

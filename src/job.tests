@@ -8,7 +8,7 @@ test "a job has one press, one folder, batches of 250 and no cushion, unless it 
      "press": {terms}, "folder": {terms}, "binder": {terms}}
     """)
   expect (job.presses, job.folders, job.batch_size, job.cushion) == (1, 1, 250, 0)
-  expect job.learning is none
+  expect job.learning is none and job.scrap_percent is none
 }
 
 // Whether the leaflet can still be read once some of its JSON is replaced.
@@ -69,4 +69,25 @@ test learning_of {
   `null`                   => none
   `true`                   => none
   `[]`                     => none
+}
+
+// Reads the leaflet with this JSON as its `scrap_percent`, and returns none if it's refused.
+fn scrap_percent_of(setting: Str) -> Allowance? {
+  source = json.encode(leaflet()).replace(`"title"`, "\"scrap_percent\":{setting},\"title\"")
+  job = json.decode_strict<Job>(source) catch _ { return none }
+  job.scrap_percent else panic("the setting was ignored")
+}
+
+test scrap_percent_of {
+  `0`      => 0
+  `12.55`  => 12.55
+  `99`     => 99
+  `"10"`   => 10
+  `-0.01`  => none
+  `99.01`  => none
+  `10.001` => none
+  `"ten"`  => none
+  `null`   => none
+  `true`   => none
+  `{}`     => none
 }

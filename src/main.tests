@@ -61,6 +61,8 @@ test "a job that makes no sense is refused" with scenarios {
       == refusal(`changed: "press.waste_percent": must be 0 to 99`)
     expect estimate_changed(`"title"`, `"learning":{"jam_percent":99.01},"title"`)
       == refusal(`changed: "learning.jam_percent": must be 0 to 99`)
+    expect estimate_changed(`"title"`, `"scrap_percent":99.01,"title"`)
+      == refusal(`changed: "scrap_percent": must be 0 to 99`)
     expect estimate_changed("5000", "1349")
       == refusal("cover needs 1,350 sheets, but its stock is 1,349")
     expect estimate_changed("cover", "text") == refusal("changed: two sections have the same name")
