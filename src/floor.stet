@@ -1,6 +1,6 @@
 // The state of a whole order. It hands each free machine its next batch, and acts on each count.
 // It never waits, so its rules hold in whatever order the machines finish.
-part floor_learning, floor_progress
+part floor_learning, floor_progress, floor_scrap
 
 import ./estimate
 import ./job { Allowance, Job, Stage, Terms, whole }
@@ -308,10 +308,11 @@ spec fn is_within(terms: Terms, station: Station, spoiled: Int) -> Bool {
   spoiled * whole <= station.running * terms.waste_percent.units
 }
 
-// Takes the count of the batch that's running for `step` and learns from it, but orders nothing.
+// Takes the machine's count of the batch that's running for `step`, scraps the batch if need be,
+// and learns from it, but orders nothing.
 pub fn Floor.finish_batch(edit self, step: Step, spoiled: Int) {
-  claim is_counted(old self, self, step, spoiled)
-  claim is_learned(old self, self, step, spoiled)
+  claim is_counted(old self, self, step, (old self).loss(step, spoiled))
+  claim is_learned(old self, self, step, (old self).loss(step, spoiled))
   claim if (old self).is_jam(step, spoiled) { @rates() == old @rates() }
   claim if (old self).has_kept_to_allowances() and (old self).is_allowed(step, spoiled) {
     @has_kept_to_allowances()
@@ -323,18 +324,19 @@ pub fn Floor.finish_batch(edit self, step: Step, spoiled: Int) {
     }
   }
 
+  lost = spoiled + @sheets_to_scrap(step, spoiled)
   if edit @waste_log is some(log) {
     match step {
-      :print(at) => log.press.add(@sections[at].press.running, spoiled)
-      :fold(at) => log.folder.add(@sections[at].folder.running, spoiled)
-      :bind => log.binder.add(@binder.running, spoiled)
+      :print(at) => log.press.add(@sections[at].press.running, lost)
+      :fold(at) => log.folder.add(@sections[at].folder.running, lost)
+      :bind => log.binder.add(@binder.running, lost)
     }
   }
 
   match step {
-    :print(at) => @sections[at].finish_printing(spoiled)
-    :fold(at) => @sections[at].finish_folding(spoiled)
-    :bind => @binder.finish(spoiled)
+    :print(at) => @sections[at].finish_printing(lost)
+    :fold(at) => @sections[at].finish_folding(lost)
+    :bind => @binder.finish(lost)
   }
 
   spec rates = old @rates()
@@ -363,8 +365,8 @@ pub fn Floor.finish_batch(edit self, step: Step, spoiled: Int) {
 
 // Takes a count, and returns the top-ups that it led to.
 pub fn Floor.record(edit self, step: Step, spoiled: Int) -> List<Reorder> {
-  claim is_counted(old self, self, step, spoiled)
-  claim is_learned(old self, self, step, spoiled)
+  claim is_counted(old self, self, step, (old self).loss(step, spoiled))
+  claim is_learned(old self, self, step, (old self).loss(step, spoiled))
   claim if (old self).is_jam(step, spoiled) { @rates() == old @rates() }
 
   // While every batch is within its allowance, the rates stay as they are.

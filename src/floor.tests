@@ -1,7 +1,7 @@
 import random
 import ./estimate
 import ./job { Learning, Quantity }
-import ./samples { SmallJob, leaflet }
+import ./samples { SmallJob, allowed, leaflet, plain_loss }
 
 data Played { floor: Floor, reorders: List<Reorder> }
 data Count { step: Step, sheets: Int, spoiled: Int }
@@ -50,7 +50,8 @@ fn play(job: Job, seed: Int, spoils: fn(Batch) -> Int) -> Played {
     next = rng.choice(running.keys()) else break
     batch = running.swap_remove(next) else panic("it was just chosen")
     spoiled = spoils(batch)
-    counts.push(Count { step: batch.step, sheets: batch.feed.sheets, spoiled })
+    lost = plain_loss(job, batch, spoiled)
+    counts.push(Count { step: batch.step, sheets: batch.feed.sheets, spoiled: lost })
     reorders.append(floor.record(batch.step, spoiled))
   }
 
@@ -59,16 +60,6 @@ fn play(job: Job, seed: Int, spoils: fn(Batch) -> Int) -> Played {
   // Otherwise every machine would wait forever.
   expect floor.is_over()
   Played { floor, reorders }
-}
-
-fn allowed(job: Job, batch: Batch) -> Int {
-  terms = match batch.step {
-    :print(_) => job.press
-    :fold(_) => job.folder
-    :bind => job.binder
-  }
-
-  batch.feed.sheets * terms.waste_percent.units / 10_000
 }
 
 test "waste within the allowances needs no top-up" (small: SmallJob, seed: Int, is_lucky: Bool) {
@@ -101,7 +92,7 @@ test "whatever is spoiled, the run ends, and pays only for the setups that it ch
 
 test "with paper to spare, heavy waste still fills the order" (small: SmallJob, seed: Int) {
   tight = small.job()
-  sections = tight.sections.map(section => job.SectionSpec { ..section, stock: 1_000_000 })
+  sections = tight.sections.map(section => job.SectionSpec { ..section, stock: 100_000_000 })
   var rng = random.new(seed)
   played = play(Job { ..tight, sections }, seed, batch => rng.between(0, batch.feed.sheets))
   expect played.floor.binder.good == tight.booklets
@@ -226,4 +217,53 @@ test "a falling rate takes nothing off an order" {
 test "a jam is made up as it is without learning" (seed: Int) {
   expect play_with_jam(learning_leaflet(1), seed, :print(1), 100, 80).reorders
     == [reorder(1, :extend_run, 100)]
+}
+
+// The good sheets that are left of a stage's first batch, which is 100 after its setup sheets. Only
+// that stage has an allowance.
+fn kept(stage: Stage, allowance: Allowance, scrap_percent: Allowance?, spoiled: Int) -> Int {
+  job = Job {
+    ..leaflet(),
+    sections: [leaflet(stock: 100_000).sections[0]],
+    press: samples.terms(30, if stage is :press { allowance } else { 0 }),
+    folder: samples.terms(20, if stage is :folder { allowance } else { 0 }),
+    binder: samples.terms(10, if stage is :binder { allowance } else { 0 }),
+    batch_size: 100,
+    scrap_percent,
+  }
+
+  var floor = Floor.new(job, estimate.starting_quantities(job).to_print)
+  for earlier in Stage.all[..Int(stage)] {
+    for _ in 0..3 { _ = floor.run_batch(earlier, 0) }
+  }
+
+  _ = floor.run_batch(stage, spoiled)
+  match stage {
+    :press => floor.sections[0].press.good
+    :folder => floor.sections[0].folder.good
+    :binder => floor.binder.good
+  }
+}
+
+test "a batch is scrapped if it loses more than scrap_percent of its own sheets" {
+  stage = each(Stage.all)
+  expect kept(stage, 3, 10, 10) == 90 and kept(stage, 3, 10, 11) == 0
+  expect kept(stage, 3, 10.99, 11) == 0
+  expect kept(stage, 0, 0, 0) == 100 and kept(stage, 0, 0, 1) == 0
+  expect kept(stage, 0, 99, 99) == 1
+  expect kept(stage, 0, none, 99) == 1
+}
+
+test "a batch that's within its own stage's allowance is kept, however low scrap_percent is" {
+  stage = each(Stage.all)
+  expect kept(stage, 3, 2, 3) == 97 and kept(stage, 3, 2, 4) == 0
+  expect kept(stage, 40, 0, 40) == 60 and kept(stage, 40, 0, 41) == 0
+}
+
+test "a scrapped batch is ordered once, and is a jam even if it's under jam_percent" (seed: Int) {
+  job = Job { ..leaflet(), scrap_percent: 25, learning: Learning { after: 1, jam_percent: 50 } }
+  played = play_with_jam(job, seed, :print(1), 100, 26)
+  expect played.reorders == [reorder(1, :extend_run, 500)]
+  log = played.floor.waste_log else panic("the job learns")
+  expect (log.press.jams, log.press.lost_in_jams) == (1, 500) and log.press.rate == 20
 }

@@ -25,7 +25,7 @@ spec fn is_learned(before: Floor, after: Floor, step: Step, spoiled: Int) -> Boo
 spec fn Floor.is_jam(self, step: Step, spoiled: Int) -> Bool {
   @job.learning is some(learning)
     and @station(step) is some(station)
-    and spoiled * whole > station.running * learning.jam_percent.units
+    and @loss(step, spoiled) * whole > station.running * learning.jam_percent.units
     and not @is_allowed(step, spoiled)
 }
 

@@ -1,5 +1,6 @@
 // Jobs and shops that the tests share.
 import ./estimate
+import ./floor { Batch }
 import ./job { Allowance, Job, Learning, Percent, Quantity, SectionSpec, Sheets, Terms }
 import ./stand_ins { Behavior, Jam, Shop, Waste }
 
@@ -52,6 +53,7 @@ pub data SmallJob {
   batch_size: Few,
   cushion: Few,
   learning: SmallLearning?,
+  scrap_tolerance: Few?,
 }
 
 fn SmallTerms.terms(self) -> Terms { terms(@setup_sheets, Percent.units(@tens_of_percent * 1000)) }
@@ -71,6 +73,7 @@ pub fn SmallJob.job(self) -> Job {
     batch_size: 1 + 3 * @batch_size,
     cushion: @cushion,
     learning: @learning?.learning(),
+    scrap_percent: @scrap_tolerance.map(tolerance => Allowance(Percent.units(tolerance * 1500))),
   }
 
   needed = estimate.starting_quantities(job).to_print
@@ -79,4 +82,22 @@ pub fn SmallJob.job(self) -> Job {
   })
 
   Job { ..job, sections }
+}
+
+// The most sheets that a batch can spoil within its allowance.
+pub fn allowed(job: Job, batch: Batch) -> Int {
+  stage = match batch.step {
+    :print(_) => job.press
+    :fold(_) => job.folder
+    :bind => job.binder
+  }
+
+  batch.feed.sheets * stage.waste_percent.units / 10_000
+}
+
+// A plain model of how many sheets a batch loses, if its machine spoils `spoiled` of them.
+pub fn plain_loss(job: Job, batch: Batch, spoiled: Int) -> Int {
+  scrap_percent = job.scrap_percent else return spoiled
+  tolerated = batch.feed.sheets * scrap_percent.units / 10_000
+  if spoiled <= tolerated or spoiled <= allowed(job, batch) { spoiled } else { batch.feed.sheets }
 }

@@ -2,7 +2,7 @@ import random
 import sim
 import ./costs { Work }
 import ./job { Learning, SectionSpec }
-import ./samples { SmallJob, leaflet, steady_shop }
+import ./samples { SmallJob, leaflet, plain_loss, steady_shop }
 import ./stand_ins { Jam, StandIns }
 
 shared type Diary { events: List<Event> = [] }
@@ -96,7 +96,7 @@ fn sheets_taken(terms: job.Terms, batch: Batch) -> Int {
 Piles is Machines {
   fn run(edit self, batch: Batch) -> Machines.run {
     spoiled = @rng.between(0, batch.feed.sheets)
-    good = batch.feed.sheets - spoiled
+    good = batch.feed.sheets - plain_loss(@job, batch, spoiled)
     match batch.step {
       :print(at) => {
         taken = sheets_taken(@job.press, batch)
