@@ -113,17 +113,21 @@ fn waste_row(label: Str, log: StageLog) -> List<Text> {
   ]
 }
 
-// Returns a line for a setup, or one for a count with its forecasts and top-ups below it.
+// Returns a line for a setup, or one for a count with its scrap, forecasts and top-ups below it.
 pub fn event_lines(job: Job, event: Event) -> List<Text> {
   match event {
     :set_up(machine, step) => ["{machine_name(machine)} sets up for {subject(job, step)}"]
-    :topped_up(machine, batch, spoiled, rates, reorders) => {
+    :acted_on(machine, batch, spoiled, actions) => {
       loss = "{spoiled.with_commas()} of {batch.feed.sheets.with_commas()}"
       var lines: List<Text> = [
         "{machine_name(machine)} spoiled {loss} ({subject(job, batch.step)})",
       ]
-      lines.append(forecast_lines(job, rates))
-      for reorder in reorders {
+      if actions.scrapped > 0 {
+        lines.push("  scrapping the other {counted(actions.scrapped, "sheet")}")
+      }
+
+      lines.append(forecast_lines(job, actions.rates))
+      for reorder in actions.reorders {
         name = job.sections[reorder.section].name
         sheets = counted(reorder.top_up.sheets, "sheet")
         lines.push(match reorder.top_up.kind {

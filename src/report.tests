@@ -6,7 +6,7 @@ import ./samples { SmallJob, SmallLearning, leaflet, wasting }
 import ./stand_ins { Shop, StandIns }
 import ./station { Feed }
 import ./top_ups { TopUp }
-import ./worker
+import ./worker { Actions }
 
 // The numbers in the first row with this label, as they're printed.
 fn printed_counts(text: Str, label: Str) -> List<Int> {
@@ -113,8 +113,8 @@ test "a count that tops up several sections names each of them" {
     Reorder { section: 1, top_up: TopUp { kind: :extend_run, sheets: 1 } },
   ]
 
-  rates = waste.allowances(leaflet())
-  event: Event = :topped_up(Machine { stage: :binder, number: 1 }, batch, 30, rates, reorders)
+  actions = Actions { scrapped: 0, rates: waste.allowances(leaflet()), reorders }
+  event: Event = :acted_on(Machine { stage: :binder, number: 1 }, batch, 30, actions)
   expect event_lines(leaflet(), event) == [
     "binder 1 spoiled 30 of 900 (booklets)",
     "  paying for another setup to print 250 sheets of cover",
@@ -127,7 +127,8 @@ test "the stages that are forecast above their allowances come between a count a
   batch = Batch { step: :fold(0), feed: Feed { after: 90, sheets: 100, begins_with_setup: true } }
   reorder = Reorder { section: 1, top_up: TopUp { kind: :extend_run, sheets: 9 } }
   rates = Rates { press: 20.01, folder: 10, binder: 3.5 }
-  event: Event = :topped_up(Machine { stage: :folder, number: 2 }, batch, 10, rates, [reorder])
+  actions = Actions { scrapped: 0, rates, reorders: [reorder] }
+  event: Event = :acted_on(Machine { stage: :folder, number: 2 }, batch, 10, actions)
   expect event_lines(job, event) == [
     "folder 2 spoiled 10 of 100 (cover)",
     "  forecasting printing waste at 20.01% (allowed 20.00%)",
@@ -138,4 +139,22 @@ test "the stages that are forecast above their allowances come between a count a
 
   expect forecast_lines(job, Rates { ..rates, press: 20, binder: 1.5 })
     == ["  forecasting folding waste at 10.00% (allowed 2.00%)"]
+}
+
+test "what's scrapped comes before the forecasts and top-ups, and is in sheets at the binder too" {
+  (spoiled, count, rest) = each((500, "500", "1,500 sheets"), (1999, "1,999", "1 sheet"))
+  batch = Batch { step: :bind, feed: Feed { after: 10, sheets: 2000, begins_with_setup: true } }
+  actions = Actions {
+    scrapped: 2000 - spoiled,
+    rates: Rates { press: 20, folder: 10, binder: 0 },
+    reorders: [Reorder { section: 1, top_up: TopUp { kind: :extend_run, sheets: 9 } }],
+  }
+
+  event: Event = :acted_on(Machine { stage: :binder, number: 1 }, batch, spoiled, actions)
+  expect event_lines(leaflet(), event) == [
+    "binder 1 spoiled {count} of 2,000 (booklets)",
+    "  scrapping the other {rest}",
+    "  forecasting folding waste at 10.00% (allowed 0.00%)",
+    "  extending the run of text by 9 sheets",
+  ]
 }

@@ -7,9 +7,11 @@ import ./machines { Machines }
 import ./outcome { Outcome }
 import ./waste { Rates }
 
-pub type Event =
-  | set_up(Machine, Step)
-  | topped_up(Machine, Batch, spoiled: Int, Rates, List<Reorder>)
+pub type Event = set_up(Machine, Step) | acted_on(Machine, Batch, spoiled: Int, Actions)
+
+// What a count led to. `scrapped` leaves out the sheets that the machine spoiled. The rates come
+// with the top-ups that they sized, since the next count may change them.
+pub data Actions { scrapped: Int, rates: Rates, reorders: List<Reorder> }
 
 // Hears of the events that cost money, as they happen.
 pub port Progress {
@@ -29,15 +31,17 @@ fn Dispatcher.assign(edit self, machine: Machine) -> Assignment? {
   :run(try @floor.start_batch(machine))
 }
 
-// The rates come with the top-ups that they sized, since the next count may change them.
-fn Dispatcher.record(edit self, step: Step, spoiled: Int) -> (Rates, List<Reorder>) {
+fn Dispatcher.record(edit self, step: Step, spoiled: Int) -> Actions {
+  scrapped = @floor.sheets_to_scrap(step, spoiled)
   reorders = @floor.record(step, spoiled)
   counted.wake_all()
-  (@floor.rates(), reorders)
+  Actions { scrapped, rates: @floor.rates(), reorders }
 }
 
-fn Dispatcher.finish_batch(edit self, step: Step, spoiled: Int) {
+fn Dispatcher.finish_batch(edit self, step: Step, spoiled: Int) -> Actions {
+  scrapped = @floor.sheets_to_scrap(step, spoiled)
   @floor.finish_batch(step, spoiled)
+  Actions { scrapped, rates: @floor.rates(), reorders: [] }
 }
 
 fn Dispatcher.outcome(self, was_stopped: Bool) -> Outcome { outcome.of(@floor, was_stopped) }
@@ -82,10 +86,17 @@ fn operate(machine: Machine) {
       :interrupted | :timed_out | :canceled | :malformed => batch.feed.sheets
     }
 
-    if tasks.is_canceled() { return Dispatch.finish_batch(batch.step, spoiled) }
-    (rates, reorders) = Dispatch.record(batch.step, spoiled)
-    if not reorders.is_empty() {
-      Progress.note(:topped_up(machine, batch, spoiled, rates, reorders))
+    is_stopping = tasks.is_canceled()
+    actions = if is_stopping {
+      Dispatch.finish_batch(batch.step, spoiled)
+    } else {
+      Dispatch.record(batch.step, spoiled)
     }
+
+    if actions.scrapped > 0 or not actions.reorders.is_empty() {
+      Progress.note(:acted_on(machine, batch, spoiled, actions))
+    }
+
+    if is_stopping { return }
   }
 }

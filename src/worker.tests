@@ -64,7 +64,7 @@ test "two presses that count at once share one rate, and each top-up comes with 
   }
 
   orders = Progress.events.filter_map(event => {
-    :topped_up(_, _, _, rates, reorders) = event else return none
+    :acted_on(_, _, _, Actions { rates, reorders, .. }) = event else return none
     (rates.press.units, reorders.map(reorder => reorder.top_up.sheets).sorted())
   })
 
@@ -201,5 +201,55 @@ test "whenever a run is stopped, it has an outcome" (minutes: u8) {
     })
 
     expect ran.ending == if ran.finished == 900 { :filled } else { :stopped }
+  }
+}
+
+// Each batch that was announced as scrapped, with its machine's count and the other sheets.
+fn announced_scrap() -> List<(Batch, Int, Int)> {
+  Progress.events.filter_map(event => {
+    :acted_on(_, batch, spoiled, actions) = event else return none
+    if actions.scrapped == 0 { return none }
+    (batch, spoiled, actions.scrapped)
+  })
+}
+
+test "each scrapped batch is announced once, however the tasks take turns" (
+  small: SmallJob,
+  scrap_tolerance: samples.Few,
+  seed: Int,
+) {
+  job = SmallJob { ..small, scrap_tolerance }.job()
+  with Machines = Piles.new(job, seed) {
+    _ = simulate(only: [], () => run(job, estimate.of(job)))
+    expected = Machines.run.calls.filter_map(call => {
+      :counted(spoiled) = call.result else panic("these machines always answer")
+      scrapped = plain_loss(job, call.args.batch, spoiled) - spoiled
+      if scrapped == 0 { return none }
+      (call.args.batch, spoiled, scrapped)
+    })
+
+    announced = announced_scrap()
+    expect announced.size == expected.size and expected.all(scrap => announced.has(scrap))
+  }
+}
+
+// Machines that spoil 150 sheets of a batch, and hand in that count even if they're stopped.
+type LastGasp {}
+
+LastGasp is Machines {
+  fn run(self, _batch: Batch) -> Machines.run {
+    _ = tasks.sleep(1h)
+    :counted(150)
+  }
+}
+
+test "a batch whose count comes as the run is stopped is still scrapped, and announced" {
+  job = Job { ..leaflet(), scrap_percent: 25 }
+  with Machines = LastGasp {} {
+    ran = tasks.limit_waits(1m, () => run(job, estimate.of(job)))
+    expect ran.ending == :stopped
+    expect ran.tallies.map(tally => (tally.spoiled_printing, tally.left_flat))
+      == [(600, 0), (600, 0)]
+    expect announced_scrap().map(scrap => (scrap.1, scrap.2)) == [(150, 350), (150, 350)]
   }
 }
