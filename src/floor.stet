@@ -64,6 +64,9 @@ pub type Floor {
     }
   }
 
+  // Only its own count can make a sheet good, so one that's scrapped never comes back.
+  claim every method except [finish_batch, record] { has_same_good(old self, self) }
+
   // A machine goes home when it sees that the run is over, so that's never taken back.
   claim every method { @goal() <= old @goal() and @binder.good >= old @binder.good }
 
@@ -314,6 +317,7 @@ pub fn Floor.finish_batch(edit self, step: Step, spoiled: Int) {
   claim is_counted(old self, self, step, (old self).loss(step, spoiled))
   claim is_learned(old self, self, step, (old self).loss(step, spoiled))
   claim if (old self).is_jam(step, spoiled) { @rates() == old @rates() }
+  claim if (old self).is_scrapped(step, spoiled) { is_thrown_out(old self, self, step) }
   claim if (old self).has_kept_to_allowances() and (old self).is_allowed(step, spoiled) {
     @has_kept_to_allowances()
   }
@@ -368,6 +372,7 @@ pub fn Floor.record(edit self, step: Step, spoiled: Int) -> List<Reorder> {
   claim is_counted(old self, self, step, (old self).loss(step, spoiled))
   claim is_learned(old self, self, step, (old self).loss(step, spoiled))
   claim if (old self).is_jam(step, spoiled) { @rates() == old @rates() }
+  claim if (old self).is_scrapped(step, spoiled) { is_thrown_out(old self, self, step) }
 
   // While every batch is within its allowance, the rates stay as they are.
   claim if (old self).has_kept_to_allowances() and (old self).is_allowed(step, spoiled) {

@@ -38,3 +38,28 @@ spec fn Floor.loss(self, step: Step, spoiled: Int) -> Int {
     spoiled
   }
 }
+
+// Whether none of the batch that was running for `step` can go on, and any log has it as one jam.
+spec fn is_thrown_out(before: Floor, after: Floor, step: Step) -> Bool {
+  if not has_same_good(before, after) or after.rates() != before.rates() { return false }
+  was = before.stage_log(step) else return true
+  now = after.stage_log(step) else return false
+  now.jams == was.jams + 1 and now.lost_in_jams - was.lost_in_jams == before.station(step)?.running
+}
+
+spec fn has_same_good(before: Floor, after: Floor) -> Bool {
+  after.binder.good == before.binder.good
+    and after.sections.size == before.sections.size
+    and every at, section in after.sections {
+      section.press.good == before.sections[at].press.good
+        and section.folder.good == before.sections[at].folder.good
+    }
+}
+
+spec fn Floor.stage_log(self, step: Step) -> waste.StageLog? {
+  match step {
+    :print(_) => @waste_log?.press
+    :fold(_) => @waste_log?.folder
+    :bind => @waste_log?.binder
+  }
+}

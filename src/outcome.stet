@@ -56,6 +56,13 @@ pub fn of(floor: Floor, was_stopped: Bool) -> Outcome {
       and tally.left_flat == section.press.good - section.folder.fed
   }
 
+  // A sheet is bound or left over only if each stage that it went through counted it as good.
+  claim every at, section in floor.sections {
+    tally = result.tallies[at]
+    tally.bound + tally.left_folded <= section.folder.good
+      and tally.bound + tally.left_folded + tally.left_flat <= section.press.good
+  }
+
   // The setups and the work that are paid for are the ones that were counted.
   claim result.usage.press.setups == floor.sections.sum(section => section.press.setups)
   claim result.usage.press.fed == floor.sections.sum(section => section.press.fed)
