@@ -100,6 +100,14 @@ sed -E 's/(waste_percent": )[0-9.]+/\198/g' "$examples/good-day.json" > ruinous.
 expect_exit 1 "$PROGRAM" run learning.json ruinous.json --speed 100000000 --quiet
 expect_text out '^Printing +3\.00% +98\.0[01]% +98\.0[01]% '
 
+# Every batch of the largest job is scrapped on the press, until there's no paper left.
+sed 's/"presses"/"scrap_percent":10,"learning":{},&/' largest.json > scrap.json
+expect_exit 1 "$PROGRAM" run scrap.json ruinous.json --speed 100000000
+expect_text err '^  scrapping the other 400,000 sheets$'
+expect_text out '^Total +[0-9,]+ +([0-9,]+) +0 +\1 +0 +0 +0 +0$'
+expect_text out '^Printing +3\.00% +- +3\.00% +0 +0 '
+expect_balanced 0
+
 # Long names make the progress lines fill a pipe that nobody is reading. A stop still reports.
 sed "s/\"name\":\"/&$(printf '%0200d' 0)/g" largest.json > wordy.json
 mkfifo progress
