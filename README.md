@@ -13,8 +13,8 @@ Then it reports finished copies, leftovers and cost against the estimate.
     tmp/main run examples/catalogue.json examples/good-day.json
     tmp/main run examples/catalogue.json examples/bad-day.json --seed 7 --speed 20000
 
-The report goes to standard output. Setups and top-ups go to standard error as they happen, unless
-you pass `--quiet`:
+The report goes to standard output. Setups, scrapped batches and top-ups go to standard error as
+they happen, unless you pass `--quiet`:
 
     press 1 spoiled 182 of 250 (cover)
       extending the run of cover by 185 sheets
@@ -62,6 +62,25 @@ learned from it.
 `batch_size` of 4 the same run sees 0.00% at every stage, and counts over 1,300 jams. Use larger
 batches, or raise `jam_percent`.
 
+## Scrapping a badly spoiled batch
+
+When much of a batch is spoiled, the rest is likely to be marked or creased too. If the job has
+`"scrap_percent": 10`, a batch of 100 is kept if it loses 10 sheets, and scrapped if it loses 11.
+All its sheets then count as spoiled at that stage, and are made up like any other loss:
+
+    press 1 spoiled 32 of 100 (text)
+      scrapping the other 68 sheets
+      extending the run of text by 100 sheets
+
+The one setting serves printing, folding and binding. Setup sheets aren't part of a batch, and the
+binder counts sets. With `learning`, a scrapped batch is a jam, and all its sheets are under Lost in
+jams.
+
+**A batch that's within its stage's allowance is never scrapped,** even if `scrap_percent` is lower,
+since the starting quantities count on it. The estimate allows nothing for scrap, so set
+`scrap_percent` well above ordinary waste. A machine that's always over it has every batch scrapped
+until the paper runs out, and in a very small batch one spoiled sheet is enough.
+
 ## The files
 
 Both are JSON, as in examples/. A **job** is what the estimator knows:
@@ -75,6 +94,7 @@ Both are JSON, as in examples/. A **job** is what the estimator knows:
 | `batch_size` | The most sheets between two counts (250 by default). |
 | `cushion` | How many booklets over the order a top-up aims for (0 by default). A few dozen make for fewer top-ups. |
 | `learning` | Optional. A stage's waste is believed `after` so many sheets outside jams (1 to 100,000,000, and 1,000 by default). `jam_percent` is from 0 to 99 (20 by default). |
+| `scrap_percent` | Optional, from 0 to 99. A batch that loses more than both this and its stage's allowance is scrapped. |
 
 A **shop** is what really happens, which the worker learns only from the counts:
 
@@ -106,6 +126,10 @@ that, the most booklets that it could still make.
 - A jam never changes a rate. No rate is below its allowance, or above the greater of that and
   `jam_percent`.
 - With `learning`, a stage's Spoiled, Lost in jams and setup sheets add up to all that it spoiled.
+- A batch is scrapped just if the job has `scrap_percent`, and the batch loses more than both that
+  and its allowance. All its sheets then count as spoiled at that stage, and none as good. Any other
+  batch loses just what its machine counted. Only a count makes a sheet good.
+- With `learning`, a scrapped batch is one jam, and all its sheets are lost in it.
 - A section takes one press setup, and at most one more for each top-up that's reported as another
   setup. That happens only if the run has left the press, and the sheets in progress couldn't make
   the count even with no more running waste. That's still so when a press takes the rerun, since one
@@ -114,8 +138,8 @@ that, the most booklets that it could still make.
 - The starting quantity is the smallest that fills the order if each stage wastes its allowance, and
   a job fails its estimate just when some section's stock is less.
 - Given that starting quantity, if no batch loses more than its allowance, nothing is topped up, and
-  the paper doesn't run out, with or without `learning`. An allowance isn't rounded up, so 3% of 250
-  is 7 sheets.
+  the paper doesn't run out, whatever the job's `learning` and `scrap_percent`. An allowance isn't
+  rounded up, so 3% of 250 is 7 sheets.
 - A run counts as over just when the order is filled, or all the paper of some section couldn't make
   one more booklet, and then it stays over. Until it's over or stopped, it can't stall: if nothing
   is running, one of the job's machines gets a batch when it asks.
@@ -127,6 +151,7 @@ These are proved of the code around it:
 - A machine's task hands in one count for each batch that it runs. That's the machine's own, or the
   whole batch if there was no answer.
 - In the tally behind the report, every sheet that went into a press is bound, spoiled or left over.
+  Those that are bound or left over come from the good counts alone, and so from no scrapped batch.
 - The estimate allows for one press and one folder setup for each section, one binder setup, and the
   starting quantities.
 - The outcome has just the setups and sheets that were counted. A bill charges each setup once, at
@@ -137,13 +162,13 @@ These are proved of the code around it:
 **Where the proofs stop.** Each is about one step, such as starting a batch or taking a count, and
 covers the calls that return. None follows a whole run. Handing values from one part to the next is
 only tested: the estimate's starting quantity to the floor, a task's count to the shared floor, the
-rates to the progress lines, and the outcome to the bill and the printed report.
+rates and the scrap to the progress lines, and the outcome to the bill and the printed report.
 
 **Checked at run time:** the ranges in a job and a shop, that each count is within its batch, that
 only the job's machines ask for work, and that the machines are empty before the tally is made.
 
 **Only tested:** that a waiting machine is woken, so that a run reaches its end, that the machines
-work at the same time, and that the tally and the bill match what the machines were given. So are
-the price of paper, the estimate's quantities for folding and binding, the text of the progress and
-the report, that its printed rows add up, the options and defaults, the stand-ins' timing, jams and
-seeds, and stopping by a signal.
+work at the same time, that each scrapped batch gets a progress line, and that the tally and the
+bill match what the machines were given. So are the price of paper, the estimate's quantities for
+folding and binding, the text of the progress and the report, that its printed rows add up, the
+options and defaults, the stand-ins' timing, jams and seeds, and stopping by a signal.
