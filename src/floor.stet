@@ -288,12 +288,16 @@ spec fn Floor.station(self, step: Step) -> Station? {
   }
 }
 
-// Whether the batch that was running for `step` is now counted, with just `spoiled` of it spoiled.
+// Whether the batch that was running for `step` is now counted, with just `spoiled` of it spoiled,
+// and no other sheet has become good.
 spec fn is_counted(before: Floor, after: Floor, step: Step, spoiled: Int) -> Bool {
   before.station(step) is some(was)
     and after.station(step) is some(now)
     and now.spoiled == was.spoiled + spoiled
     and now.good == was.good + was.running - spoiled
+    and every other: Step {
+      other == step or after.station(other)?.good == before.station(other)?.good
+    }
 }
 
 // Whether a count is within the allowance on its own batch, with no rounding up.
