@@ -21,7 +21,7 @@ type Command =
 data RunOptions {
   seed: Int = 1,           // picks how the waste falls
   speed: Quantity = 3600,  // run N times as fast as real machines
-  quiet: Bool,             // don't report setups and top-ups as they happen
+  quiet: Bool,             // don't report setups, scrapped batches and top-ups as they happen
 }
 
 Options is cli.Cli { command as "COMMAND" }
