@@ -109,66 +109,76 @@ whose rates equal the job's allowances will often need a top-up.
 
 ## What's proved
 
-These are proved of the code that plans and counts (src/floor.stet and what it calls), for any job,
-any waste and any order of counts. "The count" is the order, or if some section lacks the paper for
-that, the most booklets that it could still make.
+These hold for any job, any waste and any order of counts. A *count* is a machine's report of how
+many sheets of a batch it spoiled. The *target* is the booklets ordered, or if some section lacks the
+paper for that, the most that it could still make.
 
+**Booklets and paper**
 - There are never more finished booklets than good copies of the scarcest section, or than were
   ordered.
-- One shortage is never ordered twice. A section gets no top-up if its sheets, wherever they are,
-  should make the count at the forecast rates. A top-up is the fewest sheets that cover the shortage
-  and the cushion at those rates, as far as the paper goes, and after it there's nothing left to
-  order. No operation on the floor adds any other sheet to an order.
-- Without `learning`, the rates are the allowances. With it, each count is added to its own stage's
-  figures before its top-ups are decided, either as a jam or as sheets to learn from, and nothing
-  else changes them. A stage is forecast at its allowance until it has `after` such sheets, and then
-  at the greater of that and its seen waste, rounded up to a hundredth of a percent.
-- A jam never changes a rate. No rate is below its allowance, or above the greater of that and
-  `jam_percent`.
-- With `learning`, a stage's Spoiled, Lost in jams and setup sheets add up to all that it spoiled.
-- A batch is scrapped just if the job has `scrap_percent`, and the batch loses more than both that
-  and its allowance. All its sheets then count as spoiled at that stage, and none as good. Any other
-  batch loses just what its machine counted. Only a count makes a sheet good.
-- With `learning`, a scrapped batch is one jam, and all its sheets are lost in it.
-- A section takes one press setup, and at most one more for each top-up that's reported as another
-  setup. That happens only if the run has left the press, and the sheets in progress couldn't make
-  the count even with no more running waste. That's still so when a press takes the rerun, since one
-  that's no longer needed is canceled while it waits. Nothing else is taken off an order. A section
-  takes no more folder setups than press setups, and the binder is set up at most once.
-- The starting quantity is the smallest that fills the order if each stage wastes its allowance, and
-  a job fails its estimate just when some section's stock is less.
-- Given that starting quantity, if no batch loses more than its allowance, nothing is topped up, and
-  the paper doesn't run out, whatever the job's `learning` and `scrap_percent`. An allowance isn't
-  rounded up, so 3% of 250 is 7 sheets.
-- A run counts as over just when the order is filled, or all the paper of some section couldn't make
-  one more booklet, and then it stays over. Until it's over or stopped, it can't stall: if nothing
-  is running, one of the job's machines gets a batch when it asks.
-- No section uses more paper than the stock that the job gives it.
-- No batch is larger than `batch_size`, and a count is credited to the batch that it's for.
-
-These are proved of the code around it:
-
-- A machine's task hands in one count for each batch that it runs. That's the machine's own, or the
-  whole batch if there was no answer.
 - In the tally behind the report, every sheet that went into a press is bound, spoiled or left over.
-  Those that are bound or left over come from the good counts alone, and so from no scrapped batch.
-- The estimate allows for one press and one folder setup for each section, one binder setup, and the
-  starting quantities.
-- The outcome has just the setups and sheets that were counted. A bill charges each setup once, at
-  its stage's price, and each stage's sheets to the nearest cent. Its total is the sum of its lines.
-- Apart from jams, a stand-in's loss is within the shop's range, once each end is rounded outward to
-  a whole sheet.
+- No section uses more paper than its `stock`.
+- No batch is larger than `batch_size`, and a count is credited to the batch that it's for.
+- Each batch gets one count. If its machine doesn't answer, the whole batch counts as spoiled.
+- A run is over just when the order is filled, or all the paper of some section couldn't make one
+  more booklet after the setups that it needs. It then stays over. Until it's over or stopped, either
+  a batch is running or there's one for some machine to start.
 
-**Where the proofs stop.** Each is about one step, such as starting a batch or taking a count, and
-covers the calls that return. None follows a whole run. Handing values from one part to the next is
-only tested: the estimate's starting quantity to the floor, a task's count to the shared floor, the
-rates and the scrap to the progress lines, and the outcome to the bill and the printed report.
+**Top-ups and setups**
+- The starting quantity is the smallest that fills the order if each stage wastes its allowance. A
+  job is refused for lack of paper just when some section's stock is less than that.
+- If no batch loses more than its allowance, nothing is topped up and the paper doesn't run out,
+  whatever the job's `learning` and `scrap_percent`. An allowance isn't rounded up, so 3% of 250 is 7
+  sheets.
+- One shortage is never ordered twice. A section gets no top-up if its sheets, wherever they are,
+  should reach the target at the forecast rates.
+- A top-up is the fewest sheets that cover the shortage and the cushion at those rates, as far as the
+  paper goes. Nothing else adds sheets to an order.
+- A section takes a further press setup only for a top-up, and only if its run has left the press and
+  its sheets couldn't reach the target even with no more running waste.
+- A rerun that's no longer needed is canceled while it waits for a press. Nothing else is taken off
+  an order.
+- A section takes no more folder setups than press setups, and the binder is set up at most once.
+
+**Learning**
+- Without `learning`, the forecast rates are the allowances.
+- With it, each count is added to its own stage's figures before its top-ups are decided, either as
+  a jam or as sheets to learn from. Nothing else changes those figures.
+- A stage is forecast at its allowance until it has `after` sheets to learn from, and then at the
+  greater of that and its seen waste, rounded up to a hundredth of a percent.
+- A batch that counts as a jam never changes a rate. That goes by the batch's loss alone, so one of
+  the shop's `jams` can still raise a rate if it's small, or falls across two batches.
+- No rate is below its allowance, or above the greater of that and `jam_percent`.
+- A stage's Spoiled, Lost in jams and setup sheets add up to all that it spoiled.
+
+**Scrapping**
+- A batch is scrapped just when the job has `scrap_percent`, and the batch loses more than both that
+  and its allowance. Any other batch loses only what its machine counted.
+- All the sheets of a scrapped batch count as spoiled at that stage, and none is bound or left over.
+- With `learning`, a scrapped batch is one jam, and all its sheets are lost in it.
+
+**Costs**
+- The estimate allows for one press and one folder setup for each section, one binder setup, and the
+  starting quantities. A run's outcome has just the setups and sheets that it used.
+- A bill charges each setup once, at its stage's price, and each stage's sheets to the nearest cent.
+  Its total is the sum of its lines.
+
+**Where the proofs stop.** Each is about one step, such as starting a batch or taking a count. None
+follows a whole run, or rules out a crash. Passing figures from one part of the program to the next
+is only tested: the starting quantity to the run, a machine's count to the planning, the rates, scrap
+and top-ups to the progress lines, and the outcome to the bill and the report.
 
 **Checked at run time:** the ranges in a job and a shop, that each count is within its batch, that
 only the job's machines ask for work, and that the machines are empty before the tally is made.
 
-**Only tested:** that a waiting machine is woken, so that a run reaches its end, that the machines
-work at the same time, that each scrapped batch gets a progress line, and that the tally and the
-bill match what the machines were given. So are the price of paper, the estimate's quantities for
-folding and binding, the text of the progress and the report, that its printed rows add up, the
-options and defaults, the stand-ins' timing, jams and seeds, and stopping by a signal.
+**Only tested:**
+- Reading the files and options, and their defaults.
+- That the machines work at the same time, that a waiting one is woken so that the run ends, and
+  stopping by a signal.
+- That the tally and the bill match what the machines were given.
+- The price of paper, and the estimate's quantities for folding and binding.
+- The text of the progress and the report, that its printed rows add up, and that each scrapped batch
+  gets a line.
+- That the stand-ins follow the shop file's waste ranges, jams and timing, and the seed. A loss is
+  proved to be within a range, rounded outward to whole sheets, but not that it's the right stage's
+  range, nor that it's under the top of it where the shop has a jam for that section and stage.
