@@ -794,3 +794,45 @@ test "with no top-up, a batch gets a line only if it has something left to scrap
       == "press 1 sets up for text\n{lines}folder 1 sets up for text\nbinder 1 sets up for booklets\n"
   })
 }
+
+const catalogue: [u8] = embed "../examples/catalogue.json"
+const good_day: [u8] = embed "../examples/good-day.json"
+
+// Writes the catalogue as the job, with some of its JSON replaced, and the good day as the shop.
+fn write_catalogue(from: Str, to: Str) {
+  write_file("job", catalogue.replace(from, to))
+  write_file("shop", good_day)
+}
+
+test "a stop during the setups bills just the setups and their sheets" with scenarios {
+  with_tool(() => {
+    write_catalogue(`"batch_size": 250`, `"batch_size": 10000`)
+    process = start_command("run job shop --speed 1")
+    _ = tasks.sleep(1s)
+    process.signal(:int)
+    expect process.wait_for_exit(1s) == 130
+    expected = """
+      Spring catalogue: 5,000 booklets of 3 sections
+      Finished 0 booklets, 5,000 short: the run was stopped.
+
+                      Sheets  Sheets          Spoiled  Spoiled  Spoiled  Left    Left
+      Section      estimated    used  Bound  printing  folding  binding  flat  folded
+      cover            5,560     150      0       150        0        0     0       0
+      pages 1-16       5,560     150      0       150        0        0     0       0
+      pages 17-32      5,560       0      0         0        0        0     0       0
+      Total           16,680     300      0       300        0        0     0       0
+
+      Cost           Estimate  Actual  Difference
+      Paper          1,473.40   30.38   -1,443.02
+      Press setups     255.00  170.00      -85.00
+      Printing         300.24    5.40     -294.84
+      Folder setups     75.00    0.00      -75.00
+      Folding          118.06    0.00     -118.06
+      Binder setup      45.00    0.00      -45.00
+      Binding          163.26    0.00     -163.26
+      Total          2,429.96  205.78   -2,224.18
+
+      """
+    expect process.stdout() == expected
+  })
+}
