@@ -2,13 +2,16 @@ import random
 import sim
 import ./costs { Work }
 import ./job { Learning, SectionSpec }
-import ./samples { SmallJob, leaflet, plain_loss, steady_shop }
-import ./stand_ins { Jam, StandIns }
+import ./samples { SmallJob, leaflet, plain_loss, steady_shop, wasting }
+import ./stand_ins { Jam, Shop, StandIns }
 
-shared type Diary { events: List<Event> = [] }
+shared type Diary { events: List<Event> = [], last_setups: Map<Step, MonotonicTime> = Map() }
 
 Diary is Progress {
-  fn note(edit self, event: Event) { @events.push(event) }
+  fn note(edit self, event: Event) {
+    @events.push(event)
+    if event is :set_up(_, step) { @last_setups[step] = Clock.monotonic() }
+  }
 }
 
 with Progress = Diary {}
@@ -201,6 +204,67 @@ test "whenever a run is stopped, it has an outcome" (minutes: u8) {
     })
 
     expect ran.ending == if ran.finished == 900 { :filled } else { :stopped }
+  }
+}
+
+// What went into a machine for one step, and how many of those sheets came out good.
+data Intake { setups: Int, fed: Int, good: Int }
+
+// Works that out for a run that was stopped at `stop`, in a shop whose setups take ten minutes. A
+// batch that has no count went in only if the setup before it had ended.
+fn plain_intake(job: Job, terms: job.Terms, step: Step, stop: MonotonicTime) -> Intake {
+  setups = Progress.events.count(event => event is :set_up(_, set_up_for) and set_up_for == step)
+  is_set_up = Progress.last_setups.get(step) is some(began) and began + 10m < stop
+  var intake = Intake { setups, fed: setups * terms.setup_sheets, good: 0 }
+  for call in Machines.run.calls.filter(call => call.args.batch.step == step) {
+    batch = call.args.batch
+    if call.result is :counted(spoiled) {
+      intake.fed += batch.feed.sheets
+      intake.good += batch.feed.sheets - plain_loss(job, batch, spoiled)
+    } else if is_set_up {
+      intake.fed += batch.feed.sheets
+    }
+  }
+
+  intake
+}
+
+fn work_of(intakes: [Intake]) -> Work {
+  Work { setups: intakes.sum(intake => intake.setups), fed: intakes.sum(intake => intake.fed) }
+}
+
+test "whenever a run is stopped, it spoils and bills just what had gone into a machine" (
+  small: SmallJob,
+  seed: Int,
+  setups: samples.Few,
+) {
+  sim.set_max_delay(0ms)
+  job = small.job()
+
+  // Setups begin at about ten-minute steps, so the stop comes either in one or just after it.
+  time = 10m * setups + each(1ms, 5m + 1ms)
+  stop = Clock.monotonic() + time
+  shop = Shop { press: wasting(0, 60), folder: wasting(0, 60), binder: wasting(0, 60) }
+  with Machines = StandIns.new(job, shop, seed, 1) {
+    ran = tasks.limit_waits(time, () => run(job, estimate.of(job)))
+    presses =
+      List.filled_by(job.sections.size, at => plain_intake(job, job.press, :print(at), stop))
+    folders =
+      List.filled_by(job.sections.size, at => plain_intake(job, job.folder, :fold(at), stop))
+    binder = plain_intake(job, job.binder, :bind, stop)
+    expect ran.usage.paper == presses.map(press => press.fed)
+    expect (ran.usage.press, ran.usage.folder, ran.usage.binder)
+      == (work_of(presses), work_of(folders), work_of([binder]))
+    for at, tally in ran.tallies {
+      expect (tally.spoiled_printing, tally.spoiled_folding, tally.spoiled_binding)
+        == (
+          presses[at].fed - presses[at].good,
+          folders[at].fed - folders[at].good,
+          binder.fed - binder.good,
+        )
+      expect (tally.left_flat, tally.left_folded)
+        == (presses[at].good - folders[at].fed, folders[at].good - binder.fed)
+    }
   }
 }
 
