@@ -24,6 +24,7 @@
    of that and `jam_percent`.
 8. No sheet of a scrapped batch is bound or left over. They're all counted as spoiled at that stage.
 9. A job without `scrap_percent` scraps nothing.
+10. Sheets that never went into a machine aren't spoiled or billed there.
 
 ## Other rules
 - A job is refused if a section's stock is below its starting quantity.
@@ -58,8 +59,9 @@
 - Free machines take sections in the job's order. A press keeps its section until the run ends, and
   a folder until no more of it is coming. The binder is set up once.
 - A setup always spoils exactly its `setup_sheets`. Only the running waste varies.
-- No batch starts once the order is filled. Paper that never went into a press stays in stock, and
-  is neither paid for nor left over.
+- No machine is given more work once the order is filled, but a setup that's under way is still
+  followed by its batch. Paper that never went into a press stays in stock, and is neither paid for
+  nor left over.
 - A booklet that's spoiled in binding spoils one sheet of every section.
 - A batch that's interrupted, or whose count never comes, is counted as spoiled. A run that's
   stopped short says that it was stopped, even if those batches had the last of the paper.

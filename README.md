@@ -23,7 +23,11 @@ they happen, unless you pass `--quiet`:
 
 The machines run an hour's work in a second, or `--speed` times as fast as real ones. `--seed` picks
 the waste. The machines really do race, so two runs with one seed can still differ, most of all at
-high speeds. Ctrl-C, SIGTERM or a hangup stops a run, which still reports.
+high speeds.
+
+Ctrl-C, SIGTERM or a hangup stops a run, which still reports. A batch that has begun is written off.
+A setup that has begun is billed, and spoils its `setup_sheets`. But until it ends, its batch hasn't
+begun, and those sheets stay in stock, flat or folded.
 
 The exit code is 0 if the order was filled, 1 if the paper ran out, 2 for bad input, and 3 if the
 report couldn't be written. A run that's stopped ends by its signal, once it has reported.
@@ -119,7 +123,10 @@ paper for that, the most that it could still make.
 - In the tally behind the report, every sheet that went into a press is bound, spoiled or left over.
 - No section uses more paper than its `stock`.
 - No batch is larger than `batch_size`, and a count is credited to the batch that it's for.
-- Each batch gets one count. If its machine doesn't answer, the whole batch counts as spoiled.
+- Each batch that's run gets one count. If its machine doesn't answer, the whole batch counts as
+  spoiled.
+- If a setup is cut short, its batch is put back instead of being run, and only the setup sheets
+  count as fed and spoiled.
 - A run is over just when the order is filled, or all the paper of some section couldn't make one
   more booklet after the setups that it needs. It then stays over. Until it's over or stopped, either
   a batch is running or there's one for some machine to start.

@@ -288,6 +288,25 @@ spec fn Floor.station(self, step: Step) -> Station? {
   }
 }
 
+// Takes back the batch that was to follow an unfinished setup. Its sheets stay where they were: in
+// stock, flat or folded.
+pub fn Floor.put_back(edit self, step: Step) {
+  // The setup and its sheets still count, but the batch is neither fed nor spoiled.
+  claim (old self).station(step) is some(was)
+    and @station(step) is some(now)
+    and (now.setups, now.spoiled, now.good) == (was.setups, was.spoiled, was.good)
+    and now.fed == was.spoiled + was.good
+  claim every other: Step {
+    other == step or @station(other) == (old self).station(other)
+  }
+
+  match step {
+    :print(at) => @sections[at].put_back_printing()
+    :fold(at) => @sections[at].put_back_folding()
+    :bind => @binder.put_back()
+  }
+}
+
 // Whether the batch that was running for `step` is now counted, with just `spoiled` of it spoiled,
 // and no other sheet has become good.
 spec fn is_counted(before: Floor, after: Floor, step: Step, spoiled: Int) -> Bool {

@@ -166,25 +166,42 @@ test "Ctrl-C, a request to end or a hangup stops the run, which still reports" w
   })
 }
 
+// Returns the report of a leaflet with learning that's stopped after `time`.
+fn stopped_learning_leaflet(time: Duration) -> Text {
+  write_file("job", json.encode(Job { ..leaflet(), learning: Learning {} }))
+  write_file("shop", json.encode(steady_shop()))
+  process = start_command("run job shop --speed 1")
+  _ = tasks.sleep(time)
+  process.signal(:int)
+  expect process.wait_for_exit(1s) == 130
+  process.stdout()
+}
+
 test "a stopped run ends with its waste, in which the batches written off are jams" with scenarios {
   with_tool(() => {
-    // By then each press is on its second batch, and each folder on its first.
-    write_file("job", json.encode(Job { ..leaflet(), learning: Learning {} }))
-    write_file("shop", json.encode(steady_shop()))
-    process = start_command("run job shop --speed 1")
-    _ = tasks.sleep(17m)
-    process.signal(:int)
-    expect process.wait_for_exit(1s) == 130
-    expected = """
+    // Each press is on its second batch, and each folder is still setting up.
+    before_folding = """
 
 
       Waste     Allowed    Seen  Forecast  Sheets  Spoiled  Jams  Lost in jams
       Printing   20.00%  20.00%    20.00%   1,000      200     2         1,000
+      Folding     0.00%       -     0.00%       0        0     0             0
+      Binding     0.00%       -     0.00%       0        0     0             0
+
+      """
+    expect stopped_learning_leaflet(17m).ends_with(before_folding)
+
+    // The presses are done, and each folder is on its first batch.
+    while_folding = """
+
+
+      Waste     Allowed    Seen  Forecast  Sheets  Spoiled  Jams  Lost in jams
+      Printing   20.00%  20.00%    20.00%   2,500      500     0             0
       Folding     0.00%       -     0.00%       0        0     2           620
       Binding     0.00%       -     0.00%       0        0     0             0
 
       """
-    expect process.stdout().ends_with(expected)
+    expect stopped_learning_leaflet(26m).ends_with(while_folding)
   })
 }
 
@@ -197,7 +214,7 @@ test "learning doesn't change the estimate" with scenarios {
 
 test "sheets that were printed and never folded are reported as left flat" with scenarios {
   with_tool(() => {
-    // The one folder is on the cover, so the text's first 400 good sheets are still waiting for it.
+    // Each section has 400 good sheets. The one folder is setting up for the cover, which takes 90.
     write_file("job", json.encode(Job { ..leaflet(), folders: 1 }))
     write_file("shop", json.encode(steady_shop()))
     process = start_command("run job shop --speed 1")
@@ -207,9 +224,9 @@ test "sheets that were printed and never folded are reported as left flat" with 
     expected = """
                   Sheets  Sheets          Spoiled  Spoiled  Spoiled  Left    Left
       Section  estimated    used  Bound  printing  folding  binding  flat  folded
-      cover        1,350   1,100      0       700      400        0     0       0
+      cover        1,350   1,100      0       700       90        0   310       0
       text         1,350   1,100      0       700        0        0   400       0
-      Total        2,700   2,200      0     1,400      400        0   400       0
+      Total        2,700   2,200      0     1,400       90        0   710       0
       """
     expect process.stdout().contains(expected)
   })

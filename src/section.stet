@@ -66,6 +66,10 @@ pub fn Section.finish_printing(edit self, spoiled: Int) { @press.finish(spoiled)
 
 pub fn Section.finish_folding(edit self, spoiled: Int) { @folder.finish(spoiled) }
 
+pub fn Section.put_back_printing(edit self) { @press.put_back() }
+
+pub fn Section.put_back_folding(edit self) { @folder.put_back() }
+
 // Frees the machines that have nothing more coming. A folder waits for a press that's behind it,
 // since coming back to the section would cost a setup.
 pub fn Section.release_machines(edit self) {

@@ -57,8 +57,13 @@ fn Jam.step(self, job: Job) -> Step {
 }
 
 pub StandIns is Machines {
+  fn set_up(self, step: Step) -> Machines.set_up {
+    time = @setup_time(step)
+    if time == 0s or tasks.sleep(time) is :woke { :ready } else { :interrupted }
+  }
+
   fn run(self, batch: Batch) -> Machines.run {
-    if tasks.sleep(@time_for(batch)) is not :woke { return :interrupted }
+    if tasks.sleep(@running_time(batch)) is not :woke { return :interrupted }
     :counted(@spoiled_in(batch))
   }
 }
@@ -71,10 +76,10 @@ fn StandIns.behavior(self, step: Step) -> Behavior {
   }
 }
 
-fn StandIns.time_for(self, batch: Batch) -> Duration {
-  behavior = @behavior(batch.step)
-  setup = if batch.feed.begins_with_setup { 1m * behavior.setup_minutes } else { 0s }
-  (setup + 1h * batch.feed.sheets / behavior.sheets_per_hour) / @speed
+fn StandIns.setup_time(self, step: Step) -> Duration { 1m * @behavior(step).setup_minutes / @speed }
+
+fn StandIns.running_time(self, batch: Batch) -> Duration {
+  1h * batch.feed.sheets / @behavior(batch.step).sheets_per_hour / @speed
 }
 
 fn StandIns.spoiled_in(self, batch: Batch) -> Int {

@@ -9,6 +9,8 @@ test "a batch takes its setup and running time, divided by the speed" {
   sim.set_max_delay(0ms)
   with Machines = StandIns.new(leaflet(), steady_shop(), 1, 60) {
     start = Clock.monotonic()
+    expect Machines.set_up(:print(0)) == :ready
+    expect Clock.monotonic() - start == 10s
     expect Machines.run(batch(:print(0), 100, 500, begins_with_setup: true)) == :counted(100)
     expect Clock.monotonic() - start == 15s
     expect Machines.run(batch(:fold(0), 100, 500)) == :counted(0)
@@ -25,8 +27,8 @@ test "each stage takes its own time" {
 
   stand_ins = StandIns.new(leaflet(), shop, 1, 1)
   steps: List<Step> = [:print(1), :fold(1), :bind]
-  expect steps.map(step => stand_ins.time_for(batch(step, 0, 100, begins_with_setup: true)))
-    == [21m, 12m, 8m]
+  expect steps.map(step => stand_ins.setup_time(step)) == [20m, 10m, 5m]
+  expect steps.map(step => stand_ins.running_time(batch(step, 0, 100))) == [1m, 2m, 3m]
 }
 
 test "waste varies within its range, and the seed repeats it" (seed: Int) {

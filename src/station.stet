@@ -75,6 +75,14 @@ pub fn Station.finish(edit self, spoiled: Int) {
   @running = 0
 }
 
+// Takes back the sheets of a batch that never began. They're waiting again, and its setup stands.
+pub fn Station.put_back(edit self) {
+  claim self == Station { ..old self, fed: old @fed - old @running, running: 0 }
+
+  @fed -= @running
+  @running = 0
+}
+
 // Frees the machine for other work. Any more work here then takes another setup.
 pub fn Station.release(edit self) {
   require @running == 0

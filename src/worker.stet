@@ -20,7 +20,7 @@ pub port Progress {
 
 const counted = tasks.Notify.new()
 
-shared port Dispatch = Dispatcher { assign, record, finish_batch, outcome }
+shared port Dispatch = Dispatcher { assign, put_back, record, finish_batch, outcome }
 
 type Dispatcher { floor: Floor }
 type Assignment = run(Batch) | go_home
@@ -30,6 +30,8 @@ fn Dispatcher.assign(edit self, machine: Machine) -> Assignment? {
   if @floor.is_over() { return :go_home }
   :run(try @floor.start_batch(machine))
 }
+
+fn Dispatcher.put_back(edit self, step: Step) { @floor.put_back(step) }
 
 fn Dispatcher.record(edit self, step: Step, spoiled: Int) -> Actions {
   scrapped = @floor.sheets_to_scrap(step, spoiled)
@@ -62,6 +64,19 @@ spec fn loss(batch: Batch, answer: Machines.run) -> Int {
 }
 
 fn operate(machine: Machine) {
+  // A batch that follows a setup is run if the setup ended, and is otherwise put back.
+  claim before Machines.run(batch) {
+    not batch.feed.begins_with_setup or last Machines.set_up(batch.step) returned :ready
+  }
+
+  claim before Dispatch.put_back(step) {
+    last Machines.set_up(step) returned answer and answer is not :ready
+  }
+
+  claim if succeeds {
+    Dispatch.put_back.calls.size == Machines.set_up.calls.count(call => call.result is not :ready)
+  }
+
   // Each batch that's run is counted once, with what its machine answered.
   claim before Dispatch.record(step, spoiled) {
     last Machines.run(batch) returned answer
@@ -80,7 +95,14 @@ fn operate(machine: Machine) {
   }
 
   while counted.wait_for_item(() => Dispatch.assign(machine)) is :ok(:run(batch)) {
-    if batch.feed.begins_with_setup { Progress.note(:set_up(machine, batch.step)) }
+    if batch.feed.begins_with_setup {
+      Progress.note(:set_up(machine, batch.step))
+      if Machines.set_up(batch.step) is not :ready {
+        Dispatch.put_back(batch.step)
+        continue
+      }
+    }
+
     spoiled = match Machines.run(batch) {
       :counted(count) => count
       :interrupted | :timed_out | :canceled | :malformed => batch.feed.sheets

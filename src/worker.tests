@@ -97,6 +97,8 @@ fn sheets_taken(terms: job.Terms, batch: Batch) -> Int {
 }
 
 Piles is Machines {
+  fn set_up(self, _step: Step) -> Machines.set_up { :ready }
+
   fn run(edit self, batch: Batch) -> Machines.run {
     spoiled = @rng.between(0, batch.feed.sheets)
     good = batch.feed.sheets - plain_loss(@job, batch, spoiled)
@@ -176,14 +178,26 @@ test "a batch whose count is lost is written off and made again" {
   }
 }
 
+test "a setup whose answer is lost is paid for once, and loses none of its batch" {
+  with Machines = StandIns.new(leaflet(), steady_shop(), 1, 1) {
+    Machines.set_up.answer_next(each(:interrupted, :timed_out, :malformed))
+    estimated = estimate.of(leaflet())
+    expect run(leaflet(), estimated).usage == estimated.usage
+  }
+}
+
 test "a run that's stopped writes off what's in the machines, and orders no more" {
   sim.set_max_delay(0ms)
+
+  // The presses are on their second batches at 17 minutes, and done by 23. The folders' setups end
+  // at 25, and then they're on their first batches.
+  (stop, counts) =
+    each((17m, (1100, 700, 90)), (25m - 1ms, (1350, 350, 90)), (25m + 1ms, (1350, 350, 400)))
   with Machines = StandIns.new(leaflet(), steady_shop(), 1, 1) {
-    // By then each press is on its second batch, and each folder on its first.
-    ran = tasks.limit_waits(17m, () => run(leaflet(), estimate.of(leaflet())))
+    ran = tasks.limit_waits(stop, () => run(leaflet(), estimate.of(leaflet())))
     expect ran.ending == :stopped and ran.finished == 0
     expect ran.tallies.map(tally => (tally.used, tally.spoiled_printing, tally.spoiled_folding))
-      == [(1100, 700, 400), (1100, 700, 400)]
+      == [counts, counts]
     expect Progress.events.all(event => event is :set_up(_, _))
   }
 }
@@ -191,7 +205,8 @@ test "a run that's stopped writes off what's in the machines, and orders no more
 test "a run that's stopped says so, even if the batches written off had the last of the paper" {
   job = Job { ..leaflet(stock: 1350), batch_size: 2000 }
   with Machines = StandIns.new(job, steady_shop(), 1, 1) {
-    ran = tasks.limit_waits(1m, () => run(job, estimate.of(job)))
+    // By then the setups have ended, and each press is on its only batch.
+    ran = tasks.limit_waits(11m, () => run(job, estimate.of(job)))
     expect ran.tallies.all(tally => tally.spoiled_printing == 1350)
     expect ran.ending == :stopped
   }
@@ -301,6 +316,8 @@ test "each scrapped batch is announced once, however the tasks take turns" (
 type LastGasp {}
 
 LastGasp is Machines {
+  fn set_up(self, _step: Step) -> Machines.set_up { :ready }
+
   fn run(self, _batch: Batch) -> Machines.run {
     _ = tasks.sleep(1h)
     :counted(150)

@@ -74,10 +74,11 @@ expect_stopped() {
 "$PROGRAM" run "$job" "$examples/good-day.json" --speed 1 > out 2> err &
 running=$!
 for _ in $(seq 300); do
-  if grep -q 'sets up' err; then break; fi
+  if grep -q 'press 2 sets up' err; then break; fi
   sleep 0.1
 done
 expect_stopped "$running"
+expect_text out '^Total +16,680 +300 +0 +300 '
 
 # The most sections, paper and machines that a job may have, at the highest prices.
 sections=$(seq 1000 | sed 's/.*/{"name":"s&","stock":100000000,"paper_per_thousand":100000}/' | paste -sd, -)
