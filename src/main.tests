@@ -853,3 +853,85 @@ test "a stop during the setups bills just the setups and their sheets" with scen
     expect process.stdout() == expected
   })
 }
+
+test "a stage's loss with jams included shows what scrapping cost it" with scenarios {
+  job = Job {
+    ..scrap_job("Scrap shows in the rate", 200, ["text"]),
+    batch_size: 500,
+    learning: Learning {},
+  }
+
+  shop = flawless_shop([Jam { stage: :folder, section: "text", at: 50, spoils: 26 }])
+  expected = """
+    Scrap shows in the rate: 200 booklets of 1 section
+    Finished 200 booklets.
+
+                Sheets  Sheets          Spoiled  Spoiled  Spoiled  Left    Left
+    Section  estimated    used  Bound  printing  folding  binding  flat  folded
+    text           235     460    200        40      215        5     0       0
+    Total          235     460    200        40      215        5     0       0
+
+    Cost           Estimate  Actual  Difference
+    Paper             23.50   46.00      +22.50
+    Press setups      80.00  160.00      +80.00
+    Printing           4.70    9.20       +4.50
+    Folder setups     25.00   25.00        0.00
+    Folding            2.15    4.20       +2.05
+    Binder setup      40.00   40.00        0.00
+    Binding            6.15    6.15        0.00
+    Total            181.50  290.55     +109.05
+
+    Waste     Allowed   Seen  Forecast  Sheets  Spoiled  Jams  Lost in jams
+    Printing    0.00%  0.00%     0.00%     420        0     0             0
+    Folding     0.00%  0.00%     0.00%     205        0     1           205
+    Binding     0.00%  0.00%     0.00%     200        0     0             0
+
+    Folding lost 50.00% with jams included.
+
+    """
+  expect_run(job, shop, expected)
+}
+
+test "each stage that had a jam gives its loss, in the table's order" with scenarios {
+  job = Job {
+    ..scrap_job("Jams at two stages", 300, ["text"], stock: 335),
+    batch_size: 500,
+    learning: Learning {},
+    scrap_percent: none,
+  }
+
+  shop = flawless_shop([
+    Jam { stage: :press, section: "text", at: 30, spoils: 100 },
+    Jam { stage: :binder, at: 50, spoils: 70 },
+  ])
+
+  expected = """
+    Jams at two stages: 300 booklets of 1 section
+    Finished 130 booklets, 170 short: the paper ran out.
+
+                Sheets  Sheets          Spoiled  Spoiled  Spoiled  Left    Left
+    Section  estimated    used  Bound  printing  folding  binding  flat  folded
+    text           335     335    130       120       10       75     0       0
+    Total          335     335    130       120       10       75     0       0
+
+    Cost           Estimate  Actual  Difference
+    Paper             33.50   33.50        0.00
+    Press setups      80.00   80.00        0.00
+    Printing           6.70    6.70        0.00
+    Folder setups     25.00   25.00        0.00
+    Folding            3.15    2.15       -1.00
+    Binder setup      40.00   40.00        0.00
+    Binding            9.15    6.15       -3.00
+    Total            197.50  193.50       -4.00
+
+    Waste     Allowed   Seen  Forecast  Sheets  Spoiled  Jams  Lost in jams
+    Printing    0.00%      -     0.00%       0        0     1           100
+    Folding     0.00%  0.00%     0.00%     205        0     0             0
+    Binding     0.00%      -     0.00%       0        0     1            70
+
+    Printing lost 31.75% with jams included.
+    Binding lost 35.00% with jams included.
+
+    """
+  expect_run(job, shop, expected, exit_code: 1)
+}
