@@ -1,6 +1,7 @@
 import tasks
 import ./costs { Usage, Work }
 import ./floor { Batch, Reorder }
+import ./job { Terms }
 import ./machines { Machines }
 import ./samples { SmallJob, SmallLearning, leaflet, wasting }
 import ./stand_ins { Shop, StandIns }
@@ -70,6 +71,47 @@ test "whenever a run ends, the waste table and the setups add up to what each st
       == ran.tallies.sum(tally => tally.spoiled_folding)
     expect printed_waste(printed, "Binding") + ran.usage.binder.setups * job.binder.setup_sheets
       == ran.tallies[0].spoiled_binding
+  }
+}
+
+// The line that gives a stage's whole loss, worked out from the sheets that it took and spoiled.
+fn plain_loss_line(label: Str, work: Work, terms: Terms, spoiled: Int) -> Text {
+  setup_sheets = work.setups * terms.setup_sheets
+  (lost, sheets) = (spoiled - setup_sheets, work.fed - setup_sheets)
+  hundredths = (lost * 10_000 + sheets - 1) / sheets
+  "{label} lost {hundredths / 100}.{(hundredths % 100).zero_pad(2)}% with jams included.\n"
+}
+
+test "whenever a run ends, each stage that had a jam gives all that it lost outside setups" (
+  small: SmallJob,
+  learning: SmallLearning,
+  seed: Int,
+  minutes: u8,
+) {
+  job = SmallJob { ..small, learning }.job()
+  estimated = estimate.of(job)
+  shop = Shop { press: wasting(0, 60), folder: wasting(0, 60), binder: wasting(0, 60) }
+  with Machines = StandIns.new(job, shop, seed, 1) {
+    ran = tasks.limit_waits(1m * Int(minutes), () => worker.run(job, estimated))
+    log = ran.waste_log else panic("the job learns")
+    var lines = ""
+    if log.press.jams > 0 {
+      spoiled = ran.tallies.sum(tally => tally.spoiled_printing)
+      lines += plain_loss_line("Printing", ran.usage.press, job.press, spoiled)
+    }
+
+    if log.folder.jams > 0 {
+      spoiled = ran.tallies.sum(tally => tally.spoiled_folding)
+      lines += plain_loss_line("Folding", ran.usage.folder, job.folder, spoiled)
+    }
+
+    if log.binder.jams > 0 {
+      spoiled = ran.tallies[0].spoiled_binding
+      lines += plain_loss_line("Binding", ran.usage.binder, job.binder, spoiled)
+    }
+
+    ending = waste_table(log) + if lines.is_empty() { "" } else { "\n{lines}" }
+    expect outcome_text(job, estimated, ran).ends_with(ending)
   }
 }
 
