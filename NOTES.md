@@ -25,6 +25,7 @@
 8. No sheet of a scrapped batch is bound or left over. They're all counted as spoiled at that stage.
 9. A job without `scrap_percent` scraps nothing.
 10. Sheets that never went into a machine aren't spoiled or billed there.
+11. A stage's loss with jams included accounts for every sheet that it spoiled outside setups.
 
 ## Other rules
 - A job is refused if a section's stock is below its starting quantity.

@@ -62,6 +62,14 @@ jams, and the binder counts sets. Forecast is the rate after the last count. A j
 loses more than both `jam_percent` and its stage's allowance. Its loss is made up, but nothing is
 learned from it.
 
+So Seen can be far too low an allowance for a stage that often jams or scraps. Each stage that had a
+jam gets a line below the table:
+
+    Folding lost 22.54% with jams included.
+
+That's Spoiled plus Lost in jams, over the sheets in all that stage's batches, jams too, without
+setup sheets. It's rounded up as well.
+
 **Very small batches make ordinary waste look like jams.** One sheet of four is 25%, so with a
 `batch_size` of 4 the same run sees 0.00% at every stage, and counts over 1,300 jams. Use larger
 batches, or raise `jam_percent`.
@@ -157,6 +165,8 @@ paper for that, the most that it could still make.
   the shop's `jams` can still raise a rate if it's small, or falls across two batches.
 - No rate is below its allowance, or above the greater of that and `jam_percent`.
 - A stage's Spoiled, Lost in jams and setup sheets add up to all that it spoiled.
+- A stage has a loss with jams included just when it had a jam. That's all that it spoiled outside
+  setups, over all the sheets that it counted outside setups, rounded up.
 
 **Scrapping**
 - A batch is scrapped just when the job has `scrap_percent`, and the batch loses more than both that

@@ -46,14 +46,7 @@ pub type Floor {
   // sheets that it already had couldn't make the count with any luck.
   claim every method {
     every at, section in @sections {
-      before = (old @sections)[at]
-      section.runs() == before.runs()
-        or was_canceled(@job, before, section, @binder, @goal())
-        or (section.runs() == before.runs() + 1
-          and before.press.machine is none
-          and before.press.fed == before.ordered
-          and top_ups.without_waste(@job, section, @binder, before.ordered - section.ordered)
-            < @goal())
+      has_no_needless_run(@job, (old @sections)[at], section, @binder, @goal())
     }
   }
 
@@ -96,8 +89,31 @@ pub type Floor {
       and log.binder.spoiled + log.binder.lost_in_jams == running_waste(@job.binder, @binder)
   }
 
+  // The rest of the sheets in its log are the ones that it counted as good.
+  claim if @waste_log is some(log) {
+    log.press.good() == @sections.sum(section => section.press.good)
+      and log.folder.good() == @sections.sum(section => section.folder.good)
+      and log.binder.good() == @binder.good
+  }
+
   // The binder is set up once.
   claim @binder.setups == if @binder.machine is none { 0 } else { 1 }
+
+// Whether a section has the runs that it had, or has canceled one, or has one more that it needed.
+spec fn has_no_needless_run(
+  job: Job,
+  before: Section,
+  after: Section,
+  binder: Station,
+  goal: Int,
+) -> Bool {
+  after.runs() == before.runs()
+    or was_canceled(job, before, after, binder, goal)
+    or (after.runs() == before.runs() + 1
+      and before.press.machine is none
+      and before.press.fed == before.ordered
+      and top_ups.without_waste(job, after, binder, before.ordered - after.ordered) < goal)
+}
 
 // Whether a section has dropped the rerun that it was waiting for, and could still make `goal`.
 spec fn was_canceled(
@@ -476,6 +492,10 @@ fn Floor.review(edit self) -> List<Reorder> {
       == (old @sections).sum(section => running_waste(@job.press, section.press))
     invariant @sections.sum(section => running_waste(@job.folder, section.folder))
       == (old @sections).sum(section => running_waste(@job.folder, section.folder))
+    invariant @sections.sum(section => section.press.good)
+      == (old @sections).sum(section => section.press.good)
+    invariant @sections.sum(section => section.folder.good)
+      == (old @sections).sum(section => section.folder.good)
     invariant every later in at..@sections.size { @sections[later] == (old @sections)[later] }
     invariant every reorder in reorders { reorder.section < at }
     invariant every done in 0..at {
@@ -492,6 +512,10 @@ fn Floor.review(edit self) -> List<Reorder> {
 
   prove @goal() == goal
   prove @rates() == rates
+  prove every at, section in @sections {
+    has_no_needless_run(@job, (old @sections)[at], section, @binder, goal)
+  }
+
   reorders
 }
 
@@ -532,6 +556,7 @@ fn reviewed(
   claim if goal <= paper_limit(job, section, binder) { goal <= paper_limit(job, result.0, binder) }
   claim result.0.ordered == section.ordered + (result.1?.added_sheets() else 0)
   claim result.0.runs() == section.runs() + (result.1?.added_runs() else 0)
+  claim has_no_needless_run(job, section, result.0, binder, goal)
   claim if result.1?.kind == :cancel_setup { was_canceled(job, section, result.0, binder, goal) }
   claim if result.1 is some(top_up) and top_up.kind is not :cancel_setup {
     top_ups.was_needed(job, rates, result.0, binder, goal, top_up.sheets)

@@ -188,6 +188,8 @@ test "a stopped run ends with its waste, in which the batches written off are ja
       Folding     0.00%       -     0.00%       0        0     0             0
       Binding     0.00%       -     0.00%       0        0     0             0
 
+      Printing lost 60.00% with jams included.
+
       """
     expect stopped_learning_leaflet(17m).ends_with(before_folding)
 
@@ -199,6 +201,8 @@ test "a stopped run ends with its waste, in which the batches written off are ja
       Printing   20.00%  20.00%    20.00%   2,500      500     0             0
       Folding     0.00%       -     0.00%       0        0     2           620
       Binding     0.00%       -     0.00%       0        0     0             0
+
+      Folding lost 100.00% with jams included.
 
       """
     expect stopped_learning_leaflet(26m).ends_with(while_folding)
@@ -458,6 +462,8 @@ test "a jam teaches nothing" with scenarios {
     Folding     0.00%  0.00%     0.00%   1,210        0     0             0
     Binding     0.00%  0.00%     0.00%     200        0     1           200
 
+    Binding lost 16.67% with jams included.
+
     """
   expect_run(job, shop, expected)
 }
@@ -564,6 +570,8 @@ test "a stage that has had only jams has no seen waste" with scenarios {
     Printing    3.00%     -     3.00%       0        0     2           110
     Folding     0.00%     -     0.00%       0        0     0             0
     Binding     0.00%     -     0.00%       0        0     0             0
+
+    Printing lost 100.00% with jams included.
 
     """
   expect_run(job, shop, expected, exit_code: 1)
@@ -762,6 +770,8 @@ test "all the sheets of a scrapped batch are lost in a jam" with scenarios {
     Printing    3.00%  3.04%     3.04%     428       13     1           100
     Folding     0.00%  0.00%     0.00%     405        0     0             0
     Binding     0.00%  0.00%     0.00%     400        0     0             0
+
+    Printing lost 21.41% with jams included.
 
     """
   expect_run(job, shop, expected, progress: progress)

@@ -26,7 +26,12 @@ pub fn outcome_text(job: Job, estimated: Estimate, outcome: Outcome) -> Text {
   sheets = sheets_table(job, estimated, outcome)
   prices = cost_table(job, estimated, outcome)
   var parts: List<Text> = [heading(job) + verdict(job, outcome), sheets, prices]
-  if outcome.waste_log is some(log) { parts.push(waste_table(log)) }
+  if outcome.waste_log is some(log) {
+    parts.push(waste_table(log))
+    losses = loss_lines(log)
+    if not losses.is_empty() { parts.push(losses) }
+  }
+
   parts.join("\n")
 }
 
@@ -111,6 +116,22 @@ fn waste_row(label: Str, log: StageLog) -> List<Text> {
     log.jams.with_commas(),
     log.lost_in_jams.with_commas(),
   ]
+}
+
+// Returns a line for each stage that had a jam, since the table's rates leave jams out.
+fn loss_lines(log: WasteLog) -> Text {
+  var lines = ""
+  for (label, stage) in [
+    ("Printing", log.press),
+    ("Folding", log.folder),
+    ("Binding", log.binder),
+  ] {
+    if stage.loss_with_jams() is some(loss) {
+      lines.add("{label} lost {percent(loss)} with jams included.\n")
+    }
+  }
+
+  lines
 }
 
 // Returns a line for a setup, or one for a count with its scrap, forecasts and top-ups below it.

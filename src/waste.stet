@@ -20,15 +20,17 @@ pub type StageLog {
   pub readonly sheets: Int = 0,  // These and `spoiled` leave out the batches that were jams.
   pub readonly spoiled: Int = 0,
   pub readonly jams: Int = 0,
+  pub readonly sheets_in_jams: Int = 0,
   pub readonly lost_in_jams: Int = 0,
 }
   claim 0 <= @spoiled <= @sheets
+  claim 0 <= @jams <= @lost_in_jams <= @sheets_in_jams and (@jams == 0) == (@sheets_in_jams == 0)
   claim @spoiled * whole <= @sheets * max(@allowed.units, @learning.jam_percent.units)
   claim @allowed <= @rate <= max(@allowed, @learning.jam_percent)
   claim if @sheets < @learning.after or @is_within_allowance() {
     @rate == @allowed
   } else {
-    @is_seen(@rate)
+    is_share(@rate, @spoiled, @sheets)
   }
 
 pub fn StageLog.new(learning: Learning, allowed: Allowance) -> StageLog {
@@ -39,6 +41,9 @@ pub spec fn StageLog.is_jam(self, sheets: Int, spoiled: Int) -> Bool {
   spoiled * whole > sheets * @learning.jam_percent.units
     and spoiled * whole > sheets * @allowed.units
 }
+
+// The sheets of all its batches, jams too, that weren't spoiled.
+pub spec fn StageLog.good(self) -> Int { @sheets + @sheets_in_jams - @spoiled - @lost_in_jams }
 
 // Whether the sheets that have been learned from are within the allowance, taken together.
 pub spec fn StageLog.is_within_allowance(self) -> Bool {
@@ -51,9 +56,11 @@ pub spec fn is_added(before: StageLog, after: StageLog, sheets: Int, spoiled: In
   if before.is_jam(sheets, spoiled) {
     (after.sheets, after.spoiled) == (before.sheets, before.spoiled)
       and (after.jams, after.lost_in_jams) == (before.jams + 1, before.lost_in_jams + spoiled)
+      and after.sheets_in_jams == before.sheets_in_jams + sheets
   } else {
     (after.sheets, after.spoiled) == (before.sheets + sheets, before.spoiled + spoiled)
       and (after.jams, after.lost_in_jams) == (before.jams, before.lost_in_jams)
+      and after.sheets_in_jams == before.sheets_in_jams
   }
 }
 
@@ -68,6 +75,7 @@ pub fn StageLog.add(edit self, sheets: Int, spoiled: Int) {
 
   if spoiled * whole > sheets * max(@allowed, @learning.jam_percent).units {
     @jams += 1
+    @sheets_in_jams += sheets
     @lost_in_jams += spoiled
   } else {
     @sheets += sheets
@@ -79,19 +87,28 @@ pub fn StageLog.add(edit self, sheets: Int, spoiled: Int) {
 // The share of the sheets that were spoiled, rounded up. It's none if there are no sheets to go by.
 pub fn StageLog.seen(self) -> Allowance? {
   claim (result is none) == (@sheets == 0)
-  claim if result is some(seen) { @is_seen(seen) }
+  claim if result is some(seen) { is_share(seen, @spoiled, @sheets) }
 
   if @sheets == 0 { return none }
   share(@spoiled, @sheets)
 }
 
-fn share(spoiled: Int, sheets: Int) -> Allowance {
-  Percent.units((spoiled * whole).ceil_div(sheets))
+// The same share of all the stage's batches, jams too. It's none if there was no jam.
+pub fn StageLog.loss_with_jams(self) -> Percent? {
+  claim (result is none) == (@jams == 0)
+  claim if result is some(loss) {
+    is_share(loss, @spoiled + @lost_in_jams, @sheets + @sheets_in_jams)
+  }
+
+  if @jams == 0 { return none }
+  share(@spoiled + @lost_in_jams, @sheets + @sheets_in_jams)
 }
 
+fn share(spoiled: Int, sheets: Int) -> Percent { Percent.units((spoiled * whole).ceil_div(sheets)) }
+
 // Whether `rate` is the share of the sheets that were spoiled, rounded up.
-spec fn StageLog.is_seen(self, rate: Percent) -> Bool {
-  (rate.units - 1) * @sheets < @spoiled * whole <= rate.units * @sheets
+spec fn is_share(rate: Percent, spoiled: Int, sheets: Int) -> Bool {
+  (rate.units - 1) * sheets < spoiled * whole <= rate.units * sheets
 }
 
 pub data WasteLog { press: StageLog, folder: StageLog, binder: StageLog }

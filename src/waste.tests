@@ -42,6 +42,13 @@ test "seen waste goes by the sheets, and is rounded up to a hundredth of a perce
   expect logged([(100_000_000, 1)]).seen() == Allowance(0.01)
 }
 
+test "the loss with jams included goes by every batch's sheets, and is rounded up too" {
+  expect logged([(100, 20)]).loss_with_jams() is none
+  expect logged([(100, 10), (100, 50), (100, 40)]).loss_with_jams() == Percent(33.34)
+  expect logged([(15_887, 481), (4000, 4000)]).loss_with_jams() == Percent(22.54)
+  expect logged([(10, 10)]).loss_with_jams() == Percent(100)
+}
+
 test "a stage is forecast at its allowance until it has counted enough sheets outside jams" {
   expect logged([(100, 10), (99, 10)], after: 200).rate == 2
   expect logged([(100, 10), (100, 90)], after: 200).rate == 2

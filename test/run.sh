@@ -107,6 +107,7 @@ expect_exit 1 "$PROGRAM" run scrap.json ruinous.json --speed 100000000
 expect_text err '^  scrapping the other 400,000 sheets$'
 expect_text out '^Total +[0-9,]+ +([0-9,]+) +0 +\1 +0 +0 +0 +0$'
 expect_text out '^Printing +3\.00% +- +3\.00% +0 +0 '
+expect_text out '^Printing lost 100\.00% with jams included\.$'
 expect_balanced 0
 
 # Long names make the progress lines fill a pipe that nobody is reading. A stop still reports.
