@@ -945,3 +945,73 @@ test "each stage that had a jam gives its loss, in the table's order" with scena
     """
   expect_run(job, shop, expected, exit_code: 1)
 }
+
+fn warning(message: Str) -> Text { "printrun: warning: {message}\n" }
+
+test "a batch within its allowance is kept, with a warning about scrap_percent" with scenarios {
+  var job = Job { ..scrap_job("Kept within the allowance", 360, ["text"]), batch_size: 500 }
+  job.press.waste_percent = 25
+  expected = """
+    Kept within the allowance: 360 booklets of 1 section
+    Finished 360 booklets.
+
+                Sheets  Sheets          Spoiled  Spoiled  Spoiled  Left    Left
+    Section  estimated    used  Bound  printing  folding  binding  flat  folded
+    text           520     520    360       140       10        5     0       5
+    Total          520     520    360       140       10        5     0       5
+
+    Cost           Estimate  Actual  Difference
+    Paper             52.00   52.00        0.00
+    Press setups      80.00   80.00        0.00
+    Printing          10.40   10.40        0.00
+    Folder setups     25.00   25.00        0.00
+    Folding            3.75    3.80       +0.05
+    Binder setup      40.00   40.00        0.00
+    Binding           10.95   10.95        0.00
+    Total            222.10  222.15       +0.05
+
+    """
+  with_tool(() => {
+    write_file("job", json.encode(job))
+    write_file("shop", json.encode(Shop { ..flawless_shop(), press: exactly(24) }))
+    stderr = warning("scrap_percent acts as 25.00% for printing, its allowance")
+    expect run_command("run job shop --quiet") == CommandResult { stdout: expected, stderr }
+    expect run_command("run job shop").stderr.starts_with(stderr + "press 1 sets up for text\n")
+  })
+}
+
+test "an estimate warns of an allowance above scrap_percent, but not of an equal one"
+    with scenarios {
+  var job = Job {
+    ..scrap_job("Scrap below one allowance", 500, ["text"]),
+    batch_size: 250,
+    scrap_percent: 2,
+  }
+
+  job.press.waste_percent = 2
+  job.folder.waste_percent = 2.01
+  expected = """
+    Scrap below one allowance: 500 booklets of 1 section
+
+    Sheets of each section  Start with
+    Printing                       557
+    Folding                        526
+    Binding                        505
+
+    Cost           Estimate
+    Paper             55.70
+    Press setups      80.00
+    Printing          11.14
+    Folder setups     25.00
+    Folding            5.26
+    Binder setup      40.00
+    Binding           15.15
+    Total            232.25
+
+    """
+  with_tool(() => {
+    write_file("job", json.encode(job))
+    stderr = warning("scrap_percent acts as 2.01% for folding, its allowance")
+    expect run_command("estimate job") == CommandResult { stdout: expected, stderr }
+  })
+}
