@@ -3,9 +3,11 @@ import json
 import tasks
 import unix
 import server/scenarios { CommandResult, run_command, start_command, write_file }
+import ./floor { Batch, Step }
 import ./job { Learning, SectionSpec, Sheets, Terms }
-import ./samples { leaflet, steady_shop, wasting }
+import ./samples { SmallJob, leaflet, plain_loss, steady_shop, wasting }
 import ./stand_ins { Behavior, Jam, Waste }
+import ./station { Feed }
 
 fn with_tool(scene: fn()) {
   // The press makes up for its jam. The folder's comes after the run has left the press.
@@ -1013,5 +1015,36 @@ test "an estimate warns of an allowance above scrap_percent, but not of an equal
     write_file("job", json.encode(job))
     stderr = warning("scrap_percent acts as 2.01% for folding, its allowance")
     expect run_command("estimate job") == CommandResult { stdout: expected, stderr }
+  })
+}
+
+// The most that a batch of 100 can lose without being scrapped, by the plain model of scrapping.
+fn most_kept(job: Job, step: Step) -> Int {
+  batch = Batch { step, feed: Feed { after: 0, sheets: 100, begins_with_setup: false } }
+  var spoiled = 0
+  while spoiled < 99 and plain_loss(job, batch, spoiled + 1) < 100 { spoiled += 1 }
+  spoiled
+}
+
+test "each stage that keeps batches over scrap_percent is named, with the limit that it goes by" (
+  small: SmallJob,
+) with scenarios {
+  job = small.job()
+  stages: List<(Step, Text)> = [(:print(0), "printing"), (:fold(0), "folding"), (:bind, "binding")]
+  var expected = ""
+  for (step, name) in stages {
+    limit = most_kept(job, step)
+    if job.scrap_percent is some(scrap_percent) and limit * 100 > scrap_percent.units {
+      expected += warning("scrap_percent acts as {limit}.00% for {name}, its allowance")
+    }
+  }
+
+  with_tool(() => {
+    write_file("job", json.encode(job))
+    write_file("shop", json.encode(flawless_shop()))
+    for command in ["estimate job", "run job shop --quiet"] {
+      ran = run_command(command)
+      expect ran.stderr == expected and ran.exit_code == 0
+    }
   })
 }
