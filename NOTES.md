@@ -1,11 +1,7 @@
 # Notes
 
 ## Open questions
-- Should a batch that's within its stage's allowance ever be scrapped? With 3% allowed and a
-  `scrap_percent` of 2, the ticket would scrap a batch that loses 3 of 100. But the starting
-  quantities don't change, so that would take a top-up, which rule 4 forbids. The rule is kept, and
-  so is the batch: a `scrap_percent` below a stage's allowance acts there as the allowance. To scrap
-  such batches, rule 4 would need an exception.
+None.
 
 ## Rules that must always hold
 1. There are never more finished booklets than good copies of the scarcest section.
@@ -28,7 +24,8 @@
 11. A stage's loss with jams included accounts for every sheet that it spoiled outside setups.
 
 ## Other rules
-- A job is refused if a section's stock is below its starting quantity.
+- A job is refused if a section's stock is below its starting quantity. A command that's refused
+  gives no warnings.
 - Stock is the only limit on top-ups. A run ends short once the paper can't make another booklet.
 - A run that's on a press, or waiting for one, is extended as soon as the forecast falls short.
 - The forecast rates are the allowances, unless the job has `learning`. Then a stage that has

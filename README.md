@@ -30,7 +30,8 @@ A setup that has begun is billed, and spoils its `setup_sheets`. But until it en
 begun, and those sheets stay in stock, flat or folded.
 
 The exit code is 0 if the order was filled, 1 if the paper ran out, 2 for bad input, and 3 if the
-report couldn't be written. A run that's stopped ends by its signal, once it has reported.
+report couldn't be written. A run that's stopped ends by its signal, once it has reported. Warnings
+go to standard error, even with `--quiet`, and change neither the report nor the exit code.
 
 ## Learning from waste
 
@@ -89,9 +90,13 @@ binder counts sets. With `learning`, a scrapped batch is a jam, and all its shee
 jams.
 
 **A batch that's within its stage's allowance is never scrapped,** even if `scrap_percent` is lower,
-since the starting quantities count on it. The estimate allows nothing for scrap, so set
-`scrap_percent` well above ordinary waste. A machine that's always over it has every batch scrapped
-until the paper runs out, and in a very small batch one spoiled sheet is enough.
+since the starting quantities count on it. Both commands begin with a warning for each such stage:
+
+    printrun: warning: scrap_percent acts as 25.00% for printing, its allowance
+
+The estimate allows nothing for scrap, so set `scrap_percent` well above ordinary waste. A machine
+that's always over it has every batch scrapped until the paper runs out, and in a very small batch
+one spoiled sheet is enough.
 
 ## The files
 
@@ -196,6 +201,7 @@ only the job's machines ask for work, and that the machines are empty before the
 - The price of paper, and the estimate's quantities for folding and binding.
 - The text of the progress and the report, that its printed rows add up, and that each scrapped batch
   gets a line.
+- Which warnings are given.
 - That the stand-ins follow the shop file's waste ranges, jams and timing, and the seed. A loss is
   proved to be within a range, rounded outward to whole sheets, but not that it's the right stage's
   range, nor that it's under the top of it where the shop has a jam for that section and stage.

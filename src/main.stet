@@ -46,6 +46,13 @@ fn print(text: Str) {
   io.write_stdout(text) catch e { fail Failure.lost_output("the output is incomplete: {e}") }
 }
 
+// These go to standard error even with `--quiet`.
+fn warn(messages: [Text]) {
+  for message in messages {
+    Log.line("printrun: warning: {system.unquoted_line(message)}")
+  }
+}
+
 // If standard error is full, Log.line waits up to 5 s after a signal, so this has to be longer.
 const time_to_stop = 10s
 
@@ -61,7 +68,9 @@ Narrator is Progress {
 
 fn print_estimate(job_file: cli.File) -> u8 {
   job = read_json<Job>(job_file)
-  print(report.estimate_text(job, estimate_of(job)))
+  estimated = estimate_of(job)
+  warn(report.scrap_warnings(job))
+  print(report.estimate_text(job, estimated))
   0
 }
 
@@ -75,8 +84,11 @@ fn run_job(job_file: cli.File, shop_file: cli.File, options: RunOptions) -> u8 {
   }
 
   with Machines = machines, Progress = Narrator { job, is_quiet: options.quiet } {
-    (outcome, received) =
-      sockets.until_signal([:int, :term, :hup], time_to_stop, () => worker.run(job, estimated))
+    (outcome, received) = sockets.until_signal([:int, :term, :hup], time_to_stop, () => {
+      warn(report.scrap_warnings(job))
+      worker.run(job, estimated)
+    })
+
     print(report.outcome_text(job, estimated, outcome))
 
     // Shells expect a program to end by the signal that it received.

@@ -1018,6 +1018,16 @@ test "an estimate warns of an allowance above scrap_percent, but not of an equal
   })
 }
 
+test "a command that's refused gives just its refusal" with scenarios {
+  with_tool(() => {
+    write_file("job", json.encode(Job { ..leaflet(), scrap_percent: 10 }))
+    expect run_command("run job x") == refusal(`"x": no such file or folder`)
+    write_file("job", json.encode(Job { ..leaflet(stock: 1349), scrap_percent: 10 }))
+    expect run_command("estimate job")
+      == refusal("cover needs 1,350 sheets, but its stock is 1,349")
+  })
+}
+
 // The most that a batch of 100 can lose without being scrapped, by the plain model of scrapping.
 fn most_kept(job: Job, step: Step) -> Int {
   batch = Batch { step, feed: Feed { after: 0, sheets: 100, begins_with_setup: false } }

@@ -181,6 +181,16 @@ fn forecast_lines(job: Job, rates: Rates) -> List<Text> {
   lines
 }
 
+// Returns a warning for each stage that keeps some batches that lose more than `scrap_percent`.
+pub fn scrap_warnings(job: Job) -> List<Text> {
+  scrap_percent = job.scrap_percent else return []
+  stages = [("printing", job.press), ("folding", job.folder), ("binding", job.binder)]
+  stages.filter_map(((stage, terms)) => {
+    if terms.waste_percent <= scrap_percent { return none }
+    "scrap_percent acts as {percent(terms.waste_percent)} for {stage}, its allowance"
+  })
+}
+
 fn machine_name(machine: Machine) -> Text { "{machine.stage.name} {machine.number}" }
 
 fn subject(job: Job, step: Step) -> Text {
