@@ -1058,3 +1058,38 @@ test "each stage that keeps batches over scrap_percent is named, with the limit 
     }
   })
 }
+
+test "a jam that's out of reach gives the report that no jam does, and a warning" with scenarios {
+  (jam, reason) = each(
+    (Jam { stage: :press, section: "text", at: 1, spoils: 20 }, "it ends within the setup sheets"),
+    (Jam { stage: :folder, section: "text", at: 216, spoils: 50 }, "the run never reached it"),
+  )
+
+  job = Job { ..scrap_job("Out of reach", 200, ["text"]), batch_size: 500, scrap_percent: none }
+  expected = """
+    Out of reach: 200 booklets of 1 section
+    Finished 200 booklets.
+
+                Sheets  Sheets          Spoiled  Spoiled  Spoiled  Left    Left
+    Section  estimated    used  Bound  printing  folding  binding  flat  folded
+    text           235     235    200        20       10        5     0       0
+    Total          235     235    200        20       10        5     0       0
+
+    Cost           Estimate  Actual  Difference
+    Paper             23.50   23.50        0.00
+    Press setups      80.00   80.00        0.00
+    Printing           4.70    4.70        0.00
+    Folder setups     25.00   25.00        0.00
+    Folding            2.15    2.15        0.00
+    Binder setup      40.00   40.00        0.00
+    Binding            6.15    6.15        0.00
+    Total            181.50  181.50        0.00
+
+    """
+  with_tool(() => {
+    write_file("job", json.encode(job))
+    write_file("shop", json.encode(flawless_shop([jam])))
+    expect run_command("run job shop --quiet")
+      == CommandResult { stdout: expected, stderr: warning("jam 1 did nothing: {reason}") }
+  })
+}
