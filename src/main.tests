@@ -1,11 +1,12 @@
 // These tests run the real main on a simulated machine.
 import json
+import sim
 import tasks
 import unix
 import server/scenarios { CommandResult, run_command, start_command, write_file }
 import ./floor { Batch, Step }
-import ./job { Learning, SectionSpec, Sheets, Terms }
-import ./samples { SmallJob, leaflet, plain_loss, steady_shop, wasting }
+import ./job { Learning, SectionSpec, Sheets, Stage, Terms }
+import ./samples { Few, SmallJob, leaflet, plain_loss, steady_shop, wasting }
 import ./stand_ins { Behavior, Jam, Waste }
 import ./station { Feed }
 
@@ -1091,5 +1092,49 @@ test "a jam that's out of reach gives the report that no jam does, and a warning
     write_file("shop", json.encode(flawless_shop([jam])))
     expect run_command("run job shop --quiet")
       == CommandResult { stdout: expected, stderr: warning("jam 1 did nothing: {reason}") }
+  })
+}
+
+// The sheets that a flawless run takes at a stage, of its first section or of sets, by its report.
+fn sheets_taken(report_text: Str, stage: Stage) -> Int {
+  row = report_text.lines().first_where(line => line.starts_with("part 0")) else panic("no row")
+  [_, used, bound, printing, _, binding, flat, _] =
+    row["part 0".size..].words().filter_map(word => word.to_int()) else panic("a row is short")
+  match stage {
+    :press => used
+    :folder => used - printing - flat
+    :binder => bound + binding
+  }
+}
+
+test "a jam gets a warning just when the report is the same without it" (
+  small: SmallJob,
+  stage: Stage,
+  offset: Few,
+  length: Few,
+  is_near_end: Bool,
+) with scenarios {
+  sim.set_max_delay(0ms)
+  job = Job { ..small.job(), scrap_percent: none }
+  with_tool(() => {
+    write_file("job", json.encode(job))
+    write_file("shop", json.encode(flawless_shop()))
+    without = run_command("run job shop --speed 1 --quiet")
+
+    // The jam is near the end of the setup sheets, or near the last sheet.
+    at = offset + if is_near_end { max(sheets_taken(without.stdout, stage) - 2, 1) } else { 1 }
+    section: Text? = if stage is :binder { none } else { "part 0" }
+    write_file("shop", json.encode(flawless_shop([Jam { stage, section, at, spoils: 1 + length }])))
+    ran = run_command("run job shop --speed 1 --quiet")
+
+    terms = [job.press, job.folder, job.binder][Int(stage)]
+    expect ran.stderr
+      == if ran.stdout != without.stdout {
+        ""
+      } else if at + length <= terms.setup_sheets {
+        warning("jam 1 did nothing: it ends within the setup sheets")
+      } else {
+        warning("jam 1 did nothing: the run never reached it")
+      }
   })
 }
