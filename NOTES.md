@@ -63,6 +63,8 @@ None.
 - A booklet that's spoiled in binding spoils one sheet of every section.
 - A batch that's interrupted, or whose count never comes, is counted as spoiled. A run that's
   stopped short says that it was stopped, even if those batches had the last of the paper.
+- A run that gets a signal gives no warnings about jams, even if it had filled the order. Nor does
+  one whose report couldn't be written.
 - If nobody reads the progress lines, the run waits for them. A stop then takes five seconds, drops
   the lines that don't fit, and still reports.
 - Each section's paper, and each other line of the bill, is rounded to a cent, with halves going up.

@@ -124,6 +124,16 @@ A batch's loss is rounded up or down by chance to whole sheets, so it can be out
 less than a sheet: at 3%, a stand-in spoils 7 or 8 of 250. Eight is over a 3% allowance, so a shop
 whose rates equal the job's allowances will often need a top-up.
 
+A jam that was out of reach gets a warning after the report, unless the run was stopped. Jams are
+numbered by their place in the shop, from 1:
+
+    printrun: warning: jam 1 did nothing: it ends within the setup sheets
+    printrun: warning: jam 2 did nothing: the run never reached it
+
+The first is for a jam whose last sheet is at most its stage's `setup_sheets`. Otherwise the second
+is for one that starts after the last sheet that its stage took of that section, or the binder's
+last set. **A jam that falls within a later setup does nothing either, but gets no warning.**
+
 ## What's proved
 
 These hold for any job, any waste and any order of counts. A *count* is a machine's report of how

@@ -91,8 +91,12 @@ fn run_job(job_file: cli.File, shop_file: cli.File, options: RunOptions) -> u8 {
 
     print(report.outcome_text(job, estimated, outcome))
 
-    // Shells expect a program to end by the signal that it received.
-    if received is some(signal) { Signals.exit_with_signal(signal) }
+    match received {
+      // Shells expect a program to end by the signal that it received.
+      some(signal) => Signals.exit_with_signal(signal)
+      none => warn(machines.missed_jams(job, outcome).map(jam => report.jam_warning(jam)))
+    }
+
     if outcome.ending is :filled { 0 } else { 1 }
   }
 }

@@ -1095,6 +1095,59 @@ test "a jam that's out of reach gives the report that no jam does, and a warning
   })
 }
 
+test "missed jams are numbered in the shop's order, and a rerun's sheets are within reach"
+    with scenarios {
+  // The second jam takes a rerun of the text, whose setup has sheets 336 to 355 of its 405.
+  job = Job { ..scrap_job("Missed", 300, ["cover", "text"]), batch_size: 500, scrap_percent: none }
+  shop = flawless_shop([
+    Jam { stage: :press, section: "text", at: 406, spoils: 1 },
+    Jam { stage: :folder, section: "text", at: 11, spoils: 50 },
+    Jam { stage: :binder, at: 2, spoils: 4 },
+    Jam { stage: :press, section: "text", at: 340, spoils: 5 },
+    Jam { stage: :press, section: "cover", at: 340, spoils: 5 },
+    Jam { stage: :press, section: "text", at: 1, spoils: 1 },
+    Jam { stage: :binder, at: 306, spoils: 100_000_000 },
+  ])
+
+  expected = [
+    "jam 1 did nothing: the run never reached it",
+    "jam 3 did nothing: it ends within the setup sheets",
+    "jam 5 did nothing: the run never reached it",
+    "jam 6 did nothing: it ends within the setup sheets",
+    "jam 7 did nothing: the run never reached it",
+  ]
+
+  with_tool(() => {
+    write_file("job", json.encode(job))
+    write_file("shop", json.encode(shop))
+    ran = run_command("run job shop --speed 1")
+    expect ran.stdout.contains("text           335     405") and ran.exit_code == 0
+    expect ran.stderr.ends_with(expected.map(line => warning(line)).join(""))
+    expect ran.stderr.count("warning") == expected.size
+  })
+}
+
+test "a run that's out of paper warns of missed jams, but one that's stopped doesn't"
+    with scenarios {
+  jams: List<Jam> = [
+    Jam { stage: :binder, at: 1, spoils: 10 },
+    Jam { stage: :binder, at: 1, spoils: 11 },
+  ]
+  with_tool(() => {
+    write_file("shop", json.encode(Shop { ..steady_shop(jams), press: wasting(100, 100) }))
+    ran = run_command("run job shop --quiet")
+    expect ran.exit_code == 1
+    expect ran.stderr
+      == warning("jam 1 did nothing: it ends within the setup sheets")
+        + warning("jam 2 did nothing: the run never reached it")
+
+    process = start_command("run job shop --speed 1 --quiet")
+    _ = tasks.sleep(17m)
+    process.signal(:int)
+    expect process.wait_for_exit(1s) == 130 and process.stderr() == ""
+  })
+}
+
 // The sheets that a flawless run takes at a stage, of its first section or of sets, by its report.
 fn sheets_taken(report_text: Str, stage: Stage) -> Int {
   row = report_text.lines().first_where(line => line.starts_with("part 0")) else panic("no row")

@@ -1,6 +1,6 @@
 // Accounts for a run once its machines have stopped.
 import ./costs { Usage, Work }
-import ./floor { Floor }
+import ./floor { Floor, Step }
 import ./section { Section }
 import ./station { Station }
 import ./waste { WasteLog }
@@ -30,6 +30,15 @@ pub data Outcome {
   tallies: List<Tally>,
   usage: Usage,
   waste_log: WasteLog?,
+}
+
+// The sheets that went into a machine for a step, counting setup sheets. The binder counts sets.
+pub fn Outcome.sheets_taken(self, step: Step) -> Int {
+  match step {
+    :print(at) => @tallies[at].used
+    :fold(at) => @tallies[at].used - @tallies[at].spoiled_printing - @tallies[at].left_flat
+    :bind => @usage.binder.fed
+  }
 }
 
 pub fn of(floor: Floor, was_stopped: Bool) -> Outcome {

@@ -5,6 +5,7 @@ import ./estimate { Estimate }
 import ./floor { Machine, Step }
 import ./job { Job, Money, Percent }
 import ./outcome { Outcome, Tally }
+import ./stand_ins { MissedJam }
 import ./waste { Rates, StageLog, WasteLog }
 import ./worker { Event }
 
@@ -189,6 +190,15 @@ pub fn scrap_warnings(job: Job) -> List<Text> {
     if terms.waste_percent <= scrap_percent { return none }
     "scrap_percent acts as {percent(terms.waste_percent)} for {stage}, its allowance"
   })
+}
+
+pub fn jam_warning(jam: MissedJam) -> Text {
+  reason = match jam.miss {
+    :within_setup => "it ends within the setup sheets"
+    :never_reached => "the run never reached it"
+  }
+
+  "jam {jam.number} did nothing: {reason}"
 }
 
 fn machine_name(machine: Machine) -> Text { "{machine.stage.name} {machine.number}" }

@@ -53,6 +53,12 @@ expect_text err 'extending the run of cover'
 expect_text err 'paying for another setup to print [0-9]+ sheets of pages 1-16'
 expect_balanced 5000
 
+# Warnings about jams follow the report.
+sed 's/"at": 1200/"at": 9000/' "$examples/bad-day.json" > missed.json
+"$PROGRAM" run "$job" missed.json --speed 36000 --quiet > both 2>&1
+tail -1 both > last
+expect_text last '^printrun: warning: jam 1 did nothing: the run never reached it$'
+
 # A folder that's over its allowance all day is learned from.
 expect_exit 0 "$PROGRAM" run "$examples/catalogue-learning.json" "$examples/worn-folder.json" --speed 36000
 expect_text err '^  forecasting folding waste at [5-7]\.[0-9]{2}% \(allowed 2\.00%\)$'
