@@ -334,3 +334,28 @@ test "a batch whose count comes as the run is stopped is still scrapped, and ann
     expect announced_scrap().map(scrap => (scrap.1, scrap.2)) == [(150, 350), (150, 350)]
   }
 }
+
+// Runs a job's machines, with the Dispatch that the test has provided.
+fn operate_all(crew: [Machine]) { tasks.each_index(crew.size, at => operate(crew[at])) }
+
+fn new_floor(job: Job) -> Floor { Floor.new(job, estimate.starting_quantities(job).to_print) }
+
+// Each request takes a pass over all the sections, so their number sets how long a large run takes.
+test "machines ask for work a few times for each batch, however many are idle" (
+  small: SmallJob,
+  seed: Int,
+) {
+  (presses, folders) = each((1, 24), (24, 1), (3, 24), (24, 24))
+  few = small.job()
+  sections = List.filled_by(24, at => SectionSpec { ..few.sections[0], name: "part {at}" })
+  job = Job { ..few, sections, presses, folders }
+  shop = Shop { press: wasting(0, 30), folder: wasting(0, 30), binder: wasting(0, 30) }
+  crew = new_floor(job).machines()
+  with Machines = StandIns.new(job, shop, seed, 1),
+      Dispatch = Dispatcher { floor: new_floor(job) } {
+    operate_all(crew)
+
+    // Each machine also asks when it arrives, and when it's sent home.
+    expect Dispatch.assign.calls.size <= 4 * Machines.run.calls.size + 2 * crew.size
+  }
+}
