@@ -55,7 +55,8 @@ None.
   press, are printed in full unless the binding ends first. Printed sheets are still folded, even if
   that takes another folder setup.
 - Free machines take sections in the job's order. A press keeps its section until the run ends, and
-  a folder until no more of it is coming. The binder is set up once.
+  a folder until no more of it is coming. The binder is set up once. Of several machines that are
+  waiting for a section, the one with the lowest number is called first.
 - A setup always spoils exactly its `setup_sheets`. Only the running waste varies.
 - No machine is given more work once the order is filled, but a setup that's under way is still
   followed by its batch. Paper that never went into a press stays in stock, and is neither paid for

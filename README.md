@@ -205,8 +205,9 @@ only the job's machines ask for work, and that the machines are empty before the
 
 **Only tested:**
 - Reading the files and options, and their defaults.
-- That the machines work at the same time, that a waiting one is woken so that the run ends, and
-  stopping by a signal.
+- That the machines work at the same time, that a waiting one is woken when there's work for it or
+  the run is over, and that idle ones don't slow a run down.
+- Stopping by a signal.
 - That the tally and the bill match what the machines were given.
 - The price of paper, and the estimate's quantities for folding and binding.
 - The text of the progress and the report, that its printed rows add up, and that each scrapped batch

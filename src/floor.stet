@@ -1,6 +1,6 @@
 // The state of a whole order. It hands each free machine its next batch, and acts on each count.
 // It never waits, so its rules hold in whatever order the machines finish.
-part floor_learning, floor_progress, floor_scrap
+part floor_learning, floor_progress, floor_scrap, floor_waking
 
 import ./estimate
 import ./job { Allowance, Job, Stage, Terms, whole }
@@ -290,10 +290,15 @@ fn Floor.start_binding(edit self, binder: Int) -> Batch? {
   require has_machine(@job, :binder, binder)
   claim (result is not none) == (old self).can_bind(binder)
 
-  scarcest = @sections.min_by(section => section.folder.good) else panic("a job has a section")
-  sets = scarcest.folder.good - @binder.fed
+  sets = @unbound_sets()
   limit = min(@job.batch_size, @job.booklets - @binder.good)
   Batch { step: :bind, feed: try @binder.start(@job.binder, binder, sets, limit) }
+}
+
+// The whole sets of folded sheets that are waiting for the binder.
+fn Floor.unbound_sets(self) -> Int {
+  scarcest = @sections.min_by(section => section.folder.good) else panic("a job has a section")
+  scarcest.folder.good - @binder.fed
 }
 
 spec fn Floor.station(self, step: Step) -> Station? {

@@ -175,6 +175,23 @@ test "each press takes a section of its own" {
     == [Step.print(0), :print(1)]
 }
 
+test "a count calls for a free machine only if a section needs one, and for its own if it has one" {
+  sections = List.filled_by(4, at => job.SectionSpec { ..leaflet().sections[0], name: "part {at}" })
+  var floor = Floor.new(Job { ..leaflet(), sections, presses: 3, folders: 4 }, 1350)
+  for machine in floor.machines_needed() { _ = floor.start_batch(machine) }
+  expect floor.machines_needed().is_empty()
+
+  _ = floor.record(:print(2), 100)
+  _ = floor.record(:print(1), 100)
+  needed = floor.machines_needed()
+  expect needed.map(machine => (machine.stage, machine.number))
+    == [(Stage.press, 2), (:press, 3), (:folder, 1), (:folder, 2)]
+
+  // Free machines take sections in the job's order, and not in the order of their counts.
+  expect needed.filter_map(machine => floor.start_batch(machine)?.step)
+    == [Step.print(1), :print(2), :fold(1), :fold(2)]
+}
+
 test "the job says how many presses there are, and how many folders" {
   presses = each(1, 2)
   folders = each(1, 2)

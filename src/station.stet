@@ -26,6 +26,11 @@ pub fn Station.runnable(self, terms: Terms, waiting: Int) -> Int {
   max(if @needs_setup() { waiting - terms.setup_sheets } else { waiting }, 0)
 }
 
+// Whether a batch of the `waiting` sheets could start now, given a machine.
+pub fn Station.has_batch(self, terms: Terms, waiting: Int) -> Bool {
+  @running == 0 and @runnable(terms, waiting) > 0
+}
+
 // Feeds up to `limit` of the `waiting` sheets to a machine, and first sets it up if need be.
 // Returns none if the work belongs to another machine, is already running, or would have nothing to
 // run.

@@ -2,7 +2,7 @@
 import tasks
 import ./estimate { Estimate }
 import ./floor { Batch, Floor, Machine, Reorder, Step }
-import ./job { Job }
+import ./job { Job, Stage }
 import ./machines { Machines }
 import ./outcome { Outcome }
 import ./waste { Rates }
@@ -20,6 +20,15 @@ pub port Progress {
 
 const counted = tasks.Notify.new()
 
+// Each machine waits on a key of its own, so that a count can leave the idle ones asleep.
+fn key_for(machine: Machine) -> tasks.Notify {
+  counted.derive(machine.number * Stage.all.size + Int(machine.stage))
+}
+
+fn wake(crew: [Machine]) {
+  for machine in crew { key_for(machine).wake_all() }
+}
+
 shared port Dispatch = Dispatcher { assign, put_back, record, finish_batch, outcome }
 
 type Dispatcher { floor: Floor }
@@ -27,8 +36,12 @@ type Assignment = run(Batch) | go_home
 
 // Returns none if the machine has to wait for another's count.
 fn Dispatcher.assign(edit self, machine: Machine) -> Assignment? {
-  if @floor.is_over() { return :go_home }
-  :run(try @floor.start_batch(machine))
+  if @floor.start_batch(machine) is some(batch) { return :run(batch) }
+  if not @floor.is_over() { return none }
+
+  // No count wakes a machine that has no work, so the others have to be told.
+  wake(@floor.machines())
+  :go_home
 }
 
 fn Dispatcher.put_back(edit self, step: Step) { @floor.put_back(step) }
@@ -36,7 +49,7 @@ fn Dispatcher.put_back(edit self, step: Step) { @floor.put_back(step) }
 fn Dispatcher.record(edit self, step: Step, spoiled: Int) -> Actions {
   scrapped = @floor.sheets_to_scrap(step, spoiled)
   reorders = @floor.record(step, spoiled)
-  counted.wake_all()
+  wake(@floor.machines_needed())
   Actions { scrapped, rates: @floor.rates(), reorders }
 }
 
@@ -94,7 +107,7 @@ fn operate(machine: Machine) {
     Machines.run.calls.size == Dispatch.record.calls.size + Dispatch.finish_batch.calls.size
   }
 
-  while counted.wait_for_item(() => Dispatch.assign(machine)) is :ok(:run(batch)) {
+  while key_for(machine).wait_for_item(() => Dispatch.assign(machine)) is :ok(:run(batch)) {
     if batch.feed.begins_with_setup {
       Progress.note(:set_up(machine, batch.step))
       if Machines.set_up(batch.step) is not :ready {

@@ -3,7 +3,7 @@ import sim
 import ./costs { Work }
 import ./job { Learning, SectionSpec }
 import ./samples { SmallJob, leaflet, plain_loss, steady_shop, wasting }
-import ./stand_ins { Jam, Shop, StandIns }
+import ./stand_ins { Behavior, Jam, Shop, StandIns }
 
 shared type Diary { events: List<Event> = [], last_setups: Map<Step, MonotonicTime> = Map() }
 
@@ -357,5 +357,36 @@ test "machines ask for work a few times for each batch, however many are idle" (
 
     // Each machine also asks when it arrives, and when it's sent home.
     expect Dispatch.assign.calls.size <= 4 * Machines.run.calls.size + 2 * crew.size
+  }
+}
+
+test "no machine sleeps while there's work for it, however the tasks take turns" (
+  small: SmallJob,
+  seed: Int,
+) {
+  sim.set_max_delay(0ms)
+  job = small.job()
+  quick = Behavior { ..wasting(0, 60), setup_minutes: 0, sheets_per_hour: 3600 }
+  shop = Shop { press: quick, folder: quick, binder: quick }
+  crew = new_floor(job).machines()
+  with Machines = StandIns.new(job, shop, seed, 1),
+      Dispatch = Dispatcher { floor: new_floor(job) } {
+    simulate(
+      only: [],
+      () => tasks.cancel_when(
+        () => operate_all(crew),
+        () => {
+          // Counts come on whole seconds, so between them every machine has had its turn.
+          _ = tasks.sleep(500ms)
+          loop {
+            var floor = copy Dispatch.floor
+            expect crew.all(machine => floor.start_batch(machine) is none)
+            if tasks.sleep(1s) is not :woke { break }
+          }
+        },
+      ),
+    )
+
+    expect Dispatch.floor.is_over()
   }
 }
