@@ -1,7 +1,9 @@
 # Notes
 
 ## Open questions
-None.
+- Should a `jam_percent` that's below a stage's allowance get a warning, as a `scrap_percent` does?
+  It too acts there as the allowance. It gets none, since it has a default that the estimator may
+  never have set, and it throws no sheets away.
 
 ## Rules that must always hold
 1. There are never more finished booklets than good copies of the scarcest section.

@@ -197,8 +197,9 @@ paper for that, the most that it could still make.
 
 **Where the proofs stop.** Each is about one step, such as starting a batch or taking a count. None
 follows a whole run, or rules out a crash. Passing figures from one part of the program to the next
-is only tested: the starting quantity to the run, a machine's count to the planning, the rates, scrap
-and top-ups to the progress lines, and the outcome to the bill and the report.
+is only tested: the starting quantity to the run, a machine's count or unfinished setup to the
+planning, the rates, scrap and top-ups to the progress lines, and the outcome to the bill and the
+report.
 
 **Checked at run time:** the ranges in a job and a shop, that each count is within its batch, that
 only the job's machines ask for work, and that the machines are empty before the tally is made.

@@ -1,5 +1,7 @@
 # Reviews
 
+Cases 2, 5, 7, 8 and 9 below have since been fixed as the owner decided. The others stay as they are.
+
 ## 2027-01-08, at f757c70
 
 **No bug found.**
