@@ -1,10 +1,5 @@
 # Notes
 
-## Open questions
-- Should a `jam_percent` that's below a stage's allowance get a warning, as a `scrap_percent` does?
-  It too acts there as the allowance. It gets none, since it has a default that the estimator may
-  never have set, and it throws no sheets away.
-
 ## Rules that must always hold
 1. There are never more finished booklets than good copies of the scarcest section.
 2. One shortage is never ordered twice: a top-up takes account of every sheet in progress. Each is
@@ -37,6 +32,7 @@
   its stage's allowance. That's so even if its count comes as the run is stopped, or once it's over.
 - A batch is a jam if the share of its own sheets that it loses is above both `jam_percent` and its
   stage's allowance. One that's scrapped or written off loses them all, so it's always a jam.
+- A `jam_percent` that's below a stage's allowance gets no warning.
 - A stage's seen waste is its sheets spoiled over its sheets counted, on all machines and sections,
   without jams or setup sheets, and rounded up to a hundredth of a percent. The binder counts sets.
 - A count is learned from before its top-ups are decided, so even one that spoils nothing can lead
