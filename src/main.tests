@@ -5,9 +5,12 @@ import tasks
 import unix
 import server/scenarios { CommandResult, run_command, start_command, write_file }
 import ./floor { Batch, Step }
-import ./job { Learning, SectionSpec, Sheets, Stage, Terms }
-import ./samples { Few, SmallJob, leaflet, plain_loss, steady_shop, wasting }
-import ./stand_ins { Behavior, Jam, Waste }
+import ./job { Learning, SectionSpec, Stage, Terms }
+import ./samples {
+  Few, PriceList, SmallJob, exactly, example_job, flawless_shop, leaflet, plain_loss, steady_shop,
+  wasting,
+}
+import ./stand_ins { Behavior, Jam }
 import ./station { Feed }
 
 fn with_tool(scene: fn()) {
@@ -299,26 +302,17 @@ test "the machines run an hour's work in a second, unless a speed is given" with
   })
 }
 
-// The worked examples of learning follow. This is their job, with no allowances on running waste.
+// The owner's examples of learning have setups and prices of their own.
+const learning_prices = PriceList {
+  paper_per_thousand: 60,
+  press: Terms { setup_sheets: 50, waste_percent: 0, setup_cost: 85, cost_per_thousand: 18 },
+  folder: Terms { setup_sheets: 20, waste_percent: 0, setup_cost: 25, cost_per_thousand: 7.5 },
+  binder: Terms { setup_sheets: 0, waste_percent: 0, setup_cost: 45, cost_per_thousand: 32 },
+}
+
 fn learning_job(title: Str, booklets: Quantity, learning: Learning) -> Job {
-  Job {
-    title,
-    booklets,
-    sections: [SectionSpec { name: "text", stock: 5000, paper_per_thousand: 60 }],
-    press: Terms { setup_sheets: 50, waste_percent: 0, setup_cost: 85, cost_per_thousand: 18 },
-    folder: Terms { setup_sheets: 20, waste_percent: 0, setup_cost: 25, cost_per_thousand: 7.5 },
-    binder: Terms { setup_sheets: 0, waste_percent: 0, setup_cost: 45, cost_per_thousand: 32 },
-    batch_size: 5000,
-    learning,
-  }
-}
-
-fn exactly(waste: Waste, sheets_per_hour: Quantity = 9000) -> Behavior {
-  Behavior { ..wasting(waste, waste), setup_minutes: 0, sheets_per_hour }
-}
-
-fn flawless_shop(take jams: List<Jam> = []) -> Shop {
-  Shop { press: exactly(0), folder: exactly(0), binder: exactly(0), jams }
+  job = example_job(title, booklets, stock: 5000, prices: learning_prices)
+  Job { ..job, batch_size: 5000, learning }
 }
 
 fn expect_run(job: Job, shop: Shop, report_text: Str, exit_code: Int = 0, progress: Str = "") {
@@ -580,22 +574,8 @@ test "a stage that has had only jams has no seen waste" with scenarios {
   expect_run(job, shop, expected, exit_code: 1)
 }
 
-// The worked examples of scrapping follow. This is their job, with no allowances on running waste.
-fn scrap_job(title: Str, booklets: Quantity, names: [Str], stock: Sheets = 2000) -> Job {
-  Job {
-    title,
-    booklets,
-    sections: names.map(name => SectionSpec { name, stock, paper_per_thousand: 100 }),
-    press: Terms { setup_sheets: 20, waste_percent: 0, setup_cost: 80, cost_per_thousand: 20 },
-    folder: Terms { setup_sheets: 10, waste_percent: 0, setup_cost: 25, cost_per_thousand: 10 },
-    binder: Terms { setup_sheets: 5, waste_percent: 0, setup_cost: 40, cost_per_thousand: 30 },
-    batch_size: 100,
-    scrap_percent: 10,
-  }
-}
-
 test "a batch that's scrapped on the press extends the run" with scenarios {
-  job = scrap_job("Scrap on the press", 300, ["text"])
+  job = Job { ..example_job("Scrap on the press", 300), batch_size: 100, scrap_percent: 10 }
   shop = flawless_shop([Jam { stage: :press, section: "text", at: 150, spoils: 32 }])
   progress = """
     press 1 spoiled 32 of 100 (text)
@@ -626,7 +606,12 @@ test "a batch that's scrapped on the press extends the run" with scenarios {
 }
 
 test "at 10%, a batch of 100 is kept if it loses 10, and scrapped at 11" with scenarios {
-  job = scrap_job("On the line", 300, ["cover", "text"])
+  job = Job {
+    ..example_job("On the line", 300, ["cover", "text"]),
+    batch_size: 100,
+    scrap_percent: 10,
+  }
+
   shop = flawless_shop([
     Jam { stage: :press, section: "cover", at: 30, spoils: 10 },
     Jam { stage: :press, section: "text", at: 30, spoils: 11 },
@@ -661,12 +646,7 @@ test "at 10%, a batch of 100 is kept if it loses 10, and scrapped at 11" with sc
 }
 
 test "a batch that's scrapped at the folder takes another press setup" with scenarios {
-  job = Job {
-    ..scrap_job("Scrap at the folder", 200, ["text"]),
-    batch_size: 500,
-    scrap_percent: 12.5,
-  }
-
+  job = Job { ..example_job("Scrap at the folder", 200), scrap_percent: 12.5 }
   shop = flawless_shop([Jam { stage: :folder, section: "text", at: 50, spoils: 26 }])
   progress = """
     folder 1 spoiled 26 of 205 (text)
@@ -698,8 +678,8 @@ test "a batch that's scrapped at the folder takes another press setup" with scen
 
 test "a batch that's scrapped at the binder spoils sheets of every section" with scenarios {
   job = Job {
-    ..scrap_job("Scrap at the binder", 200, ["cover", "text"], stock: 400),
-    batch_size: 500,
+    ..example_job("Scrap at the binder", 200, ["cover", "text"], stock: 400),
+    scrap_percent: 10,
   }
 
   shop = flawless_shop([Jam { stage: :binder, at: 50, spoils: 40 }])
@@ -734,7 +714,8 @@ test "a batch that's scrapped at the binder spoils sheets of every section" with
 }
 
 test "all the sheets of a scrapped batch are lost in a jam" with scenarios {
-  var job = Job { ..scrap_job("Scrap is a jam", 400, ["text"]), learning: Learning { after: 100 } }
+  var job = Job { ..example_job("Scrap is a jam", 400), batch_size: 100, scrap_percent: 10 }
+  job.learning = Learning { after: 100 }
   job.press.waste_percent = 3
   shop = flawless_shop([
     Jam { stage: :press, section: "text", at: 30, spoils: 15 },
@@ -781,7 +762,7 @@ test "all the sheets of a scrapped batch are lost in a jam" with scenarios {
 }
 
 test "scrap_percent doesn't change the estimate" with scenarios {
-  var job = Job { ..scrap_job("Same estimate", 1000, ["cover", "text"]), scrap_percent: 99 }
+  var job = Job { ..example_job("Same estimate", 1000, ["cover", "text"]), scrap_percent: 99 }
   job.press.waste_percent = 3
   job.folder.waste_percent = 2
   expected = """
@@ -816,9 +797,10 @@ test "with no top-up, a batch gets a line only if it has something left to scrap
     (100, ""),
   )
 
+  job = Job { ..example_job("No spare paper", 300, stock: 335), batch_size: 100, scrap_percent: 10 }
+  shop = flawless_shop([Jam { stage: :press, section: "text", at: 21, spoils }])
   with_tool(() => {
-    shop = flawless_shop([Jam { stage: :press, section: "text", at: 21, spoils }])
-    write_file("job", json.encode(scrap_job("No paper to spare", 300, ["text"], stock: 335)))
+    write_file("job", json.encode(job))
     write_file("shop", json.encode(shop))
     expect run_command("run job shop --speed 60").stderr
       == "press 1 sets up for text\n{lines}folder 1 sets up for text\nbinder 1 sets up for booklets\n"
@@ -869,8 +851,8 @@ test "a stop during the setups bills just the setups and their sheets" with scen
 
 test "a stage's loss with jams included shows what scrapping cost it" with scenarios {
   job = Job {
-    ..scrap_job("Scrap shows in the rate", 200, ["text"]),
-    batch_size: 500,
+    ..example_job("Scrap shows in the rate", 200),
+    scrap_percent: 10,
     learning: Learning {},
   }
 
@@ -906,13 +888,7 @@ test "a stage's loss with jams included shows what scrapping cost it" with scena
 }
 
 test "each stage that had a jam gives its loss, in the table's order" with scenarios {
-  job = Job {
-    ..scrap_job("Jams at two stages", 300, ["text"], stock: 335),
-    batch_size: 500,
-    learning: Learning {},
-    scrap_percent: none,
-  }
-
+  job = Job { ..example_job("Jams at two stages", 300, stock: 335), learning: Learning {} }
   shop = flawless_shop([
     Jam { stage: :press, section: "text", at: 30, spoils: 100 },
     Jam { stage: :binder, at: 50, spoils: 70 },
@@ -952,7 +928,7 @@ test "each stage that had a jam gives its loss, in the table's order" with scena
 fn warning(message: Str) -> Text { "printrun: warning: {message}\n" }
 
 test "a batch within its allowance is kept, with a warning about scrap_percent" with scenarios {
-  var job = Job { ..scrap_job("Kept within the allowance", 360, ["text"]), batch_size: 500 }
+  var job = Job { ..example_job("Kept within the allowance", 360), scrap_percent: 10 }
   job.press.waste_percent = 25
   expected = """
     Kept within the allowance: 360 booklets of 1 section
@@ -986,7 +962,7 @@ test "a batch within its allowance is kept, with a warning about scrap_percent" 
 test "an estimate warns of an allowance above scrap_percent, but not of an equal one"
     with scenarios {
   var job = Job {
-    ..scrap_job("Scrap below one allowance", 500, ["text"]),
+    ..example_job("Scrap below one allowance", 500),
     batch_size: 250,
     scrap_percent: 2,
   }
@@ -1066,7 +1042,7 @@ test "a jam that's out of reach gives the report that no jam does, and a warning
     (Jam { stage: :folder, section: "text", at: 216, spoils: 50 }, "the run never reached it"),
   )
 
-  job = Job { ..scrap_job("Out of reach", 200, ["text"]), batch_size: 500, scrap_percent: none }
+  job = example_job("Out of reach", 200)
   expected = """
     Out of reach: 200 booklets of 1 section
     Finished 200 booklets.
@@ -1098,7 +1074,7 @@ test "a jam that's out of reach gives the report that no jam does, and a warning
 test "missed jams are numbered in the shop's order, and a rerun's sheets are within reach"
     with scenarios {
   // The second jam takes a rerun of the text, whose setup has sheets 336 to 355 of its 405.
-  job = Job { ..scrap_job("Missed", 300, ["cover", "text"]), batch_size: 500, scrap_percent: none }
+  job = example_job("Missed", 300, ["cover", "text"])
   shop = flawless_shop([
     Jam { stage: :press, section: "text", at: 406, spoils: 1 },
     Jam { stage: :folder, section: "text", at: 11, spoils: 50 },

@@ -1,7 +1,7 @@
 // Jobs and shops that the tests share.
 import ./estimate
 import ./floor { Batch }
-import ./job { Allowance, Job, Learning, Percent, Quantity, SectionSpec, Sheets, Terms }
+import ./job { Allowance, Job, Learning, Percent, Price, Quantity, SectionSpec, Sheets, Terms }
 import ./stand_ins { Behavior, Jam, Shop, Waste }
 
 pub fn terms(setup_sheets: Sheets, waste_percent: Allowance) -> Terms {
@@ -26,6 +26,29 @@ pub fn leaflet(booklets: Quantity = 900, stock: Sheets = 5000) -> Job {
   }
 }
 
+pub data PriceList { paper_per_thousand: Price, press: Terms, folder: Terms, binder: Terms }
+
+// These allow for setups, and for no running waste.
+const round_prices = PriceList {
+  paper_per_thousand: 100,
+  press: Terms { setup_sheets: 20, waste_percent: 0, setup_cost: 80, cost_per_thousand: 20 },
+  folder: Terms { setup_sheets: 10, waste_percent: 0, setup_cost: 25, cost_per_thousand: 10 },
+  binder: Terms { setup_sheets: 5, waste_percent: 0, setup_cost: 40, cost_per_thousand: 30 },
+}
+
+// The job of the owner's worked examples. It neither learns nor scraps.
+pub fn example_job(
+  title: Str,
+  booklets: Quantity,
+  names: [Str] = ["text"],
+  stock: Sheets = 2000,
+  prices: PriceList = round_prices,
+) -> Job {
+  PriceList { paper_per_thousand, press, folder, binder } = prices
+  sections = names.map(name => SectionSpec { name, stock, paper_per_thousand })
+  Job { title, booklets, sections, press, folder, binder, batch_size: 500 }
+}
+
 // A machine that takes ten minutes to set up, and then runs 100 sheets a minute.
 pub fn wasting(min_waste_percent: Waste, max_waste_percent: Waste) -> Behavior {
   Behavior { setup_minutes: 10, sheets_per_hour: 6000, min_waste_percent, max_waste_percent }
@@ -34,6 +57,16 @@ pub fn wasting(min_waste_percent: Waste, max_waste_percent: Waste) -> Behavior {
 // A shop that spoils just what the leaflet allows, apart from its jams.
 pub fn steady_shop(take jams: List<Jam> = []) -> Shop {
   Shop { press: wasting(20, 20), folder: wasting(0, 0), binder: wasting(0, 0), jams }
+}
+
+// A machine that takes no time to set up, and always spoils the same share.
+pub fn exactly(waste: Waste, sheets_per_hour: Quantity = 9000) -> Behavior {
+  Behavior { ..wasting(waste, waste), setup_minutes: 0, sheets_per_hour }
+}
+
+// A shop that has no running waste, apart from its jams.
+pub fn flawless_shop(take jams: List<Jam> = []) -> Shop {
+  Shop { press: exactly(0), folder: exactly(0), binder: exactly(0), jams }
 }
 
 // Jobs that are small enough for setups, rounding and the end of the paper to matter often.
