@@ -7,22 +7,62 @@ import server/scenarios { CommandResult, run_command, start_command, write_file 
 import ./floor { Batch, Step }
 import ./job { Learning, SectionSpec, Stage, Terms }
 import ./samples {
-  Few, PriceList, SmallJob, exactly, example_job, flawless_shop, leaflet, plain_loss, steady_shop,
-  wasting,
+  Few, PriceList, SmallJob, cushioned_leaflet, exactly, jamming_shop, example_job, flawless_shop,
+  leaflet, plain_loss, steady_shop, wasting,
 }
 import ./stand_ins { Behavior, Jam }
 import ./station { Feed }
 
-fn with_tool(scene: fn()) {
-  // The press makes up for its jam. The folder's comes after the run has left the press.
-  shop = steady_shop([
-    Jam { stage: :press, section: "cover", at: 101, spoils: 100 },
-    Jam { stage: :folder, section: "text", at: 961, spoils: 40 },
-  ])
+// Runs a scene on a machine that has the tool, and no files.
+pub fn with_tool(scene: fn()) { scenarios.run(main, autostart: false, scene) }
 
-  job = json.encode(Job { ..leaflet(), cushion: 20 })
-  scenarios.run(main, autostart: false, files: [("job", job), ("shop", json.encode(shop))], scene)
+fn write_inputs(job: Job, shop: Shop) {
+  write_file("job", json.encode(job))
+  write_file("shop", json.encode(shop))
 }
+
+pub fn run_estimate(job: Job) -> CommandResult {
+  write_file("job", json.encode(job))
+  run_command("estimate job")
+}
+
+pub fn run_in(job: Job, shop: Shop, options: Str = "") -> CommandResult {
+  write_inputs(job, shop)
+  run_command("run job shop {options}")
+}
+
+// Runs a job at real speed, and sends it a signal after `time`. It then has a second to end.
+pub fn stop_run(
+  job: Job,
+  shop: Shop,
+  time: Duration,
+  signal: unix.SignalKind = :int,
+  options: Str = "",
+) -> CommandResult {
+  write_inputs(job, shop)
+  process = start_command("run job shop --speed 1 {options}")
+  _ = tasks.sleep(time)
+  process.signal(signal)
+  exit_code = process.wait_for_exit(1s) else panic("the run didn't stop")
+  CommandResult { exit_code, stdout: process.stdout(), stderr: process.stderr() }
+}
+
+// Checks a run's whole report, and that its progress has these lines together. It may forecast
+// only if they do.
+pub fn expect_run(job: Job, shop: Shop, report_text: Str, exit_code: Int = 0, progress: Str = "") {
+  with_tool(() => {
+    ran = run_in(job, shop, "--speed 60")
+    expect ran.stdout == report_text and ran.exit_code == exit_code
+    expect ran.stderr.contains(progress)
+    expect ran.stderr.contains("forecasting") == progress.contains("forecasting")
+  })
+}
+
+fn refusal(message: Str) -> CommandResult {
+  CommandResult { exit_code: 2, stderr: "printrun: {message}\n" }
+}
+
+fn warning(message: Str) -> Text { "printrun: warning: {message}\n" }
 
 test "estimate prints the starting quantities and the cost" with scenarios {
   with_tool(() => {
@@ -45,12 +85,8 @@ test "estimate prints the starting quantities and the cost" with scenarios {
       Total            458.60
 
       """
-    expect run_command("estimate job") == CommandResult { stdout: expected }
+    expect run_estimate(cushioned_leaflet()) == CommandResult { stdout: expected }
   })
-}
-
-fn refusal(message: Str) -> CommandResult {
-  CommandResult { exit_code: 2, stderr: "printrun: {message}\n" }
 }
 
 // Estimates the leaflet, with some of its JSON replaced.
@@ -115,16 +151,16 @@ test "run reports each decision, and then the outcome against the estimate" with
       Total            458.60  523.65      +65.05
 
       """
-    expect run_command("run job shop --speed 60")
+    expect run_in(cushioned_leaflet(), jamming_shop(), "--speed 60")
       == CommandResult { stdout: expected, stderr: progress }
-    expect run_command("run job shop --speed 60 -q") == CommandResult { stdout: expected }
+    expect run_in(cushioned_leaflet(), jamming_shop(), "--speed 60 -q")
+      == CommandResult { stdout: expected }
   })
 }
 
 test "a binder that spoils everything ends the run when the paper does" with scenarios {
   with_tool(() => {
-    write_file("shop", json.encode(Shop { ..steady_shop(), binder: wasting(100, 100) }))
-    ran = run_command("run job shop")
+    ran = run_in(cushioned_leaflet(), Shop { ..steady_shop(), binder: wasting(100, 100) })
     expect ran.exit_code == 1
     expect ran.stdout.contains("Finished 0 booklets, 900 short: the paper ran out.")
   })
@@ -139,9 +175,7 @@ test "a rerun that's no longer needed is reported as canceled, and isn't billed"
       Jam { stage: :press, section: "text", at: 1101, spoils: 250 },
     ])
 
-    write_file("job", json.encode(job))
-    write_file("shop", json.encode(shop))
-    ran = run_command("run job shop --speed 60")
+    ran = run_in(job, shop, "--speed 60")
     progress = """
       press 1 sets up for cover
       folder 1 sets up for cover
@@ -164,26 +198,14 @@ test "a rerun that's no longer needed is reported as canceled, and isn't billed"
 test "Ctrl-C, a request to end or a hangup stops the run, which still reports" with scenarios {
   (signal, exit_code) = each((unix.SignalKind.int, 130), (:term, 143), (:hup, 129))
   with_tool(() => {
-    process = start_command("run job shop --speed 1")
-    _ = tasks.sleep(17m)
-    process.signal(signal)
-    expect process.wait_for_exit(1s) == exit_code
-    expect process.stdout().contains("Finished 0 booklets, 900 short: the run was stopped.")
+    ran = stop_run(cushioned_leaflet(), jamming_shop(), 17m, signal)
+    expect ran.exit_code == exit_code
+    expect ran.stdout.contains("Finished 0 booklets, 900 short: the run was stopped.")
   })
 }
 
-// Returns the report of a leaflet with learning that's stopped after `time`.
-fn stopped_learning_leaflet(time: Duration) -> Text {
-  write_file("job", json.encode(Job { ..leaflet(), learning: Learning {} }))
-  write_file("shop", json.encode(steady_shop()))
-  process = start_command("run job shop --speed 1")
-  _ = tasks.sleep(time)
-  process.signal(:int)
-  expect process.wait_for_exit(1s) == 130
-  process.stdout()
-}
-
 test "a stopped run ends with its waste, in which the batches written off are jams" with scenarios {
+  job = Job { ..leaflet(), learning: Learning {} }
   with_tool(() => {
     // Each press is on its second batch, and each folder is still setting up.
     before_folding = """
@@ -197,7 +219,8 @@ test "a stopped run ends with its waste, in which the batches written off are ja
       Printing lost 60.00% with jams included.
 
       """
-    expect stopped_learning_leaflet(17m).ends_with(before_folding)
+    early = stop_run(job, steady_shop(), 17m)
+    expect early.exit_code == 130 and early.stdout.ends_with(before_folding)
 
     // The presses are done, and each folder is on its first batch.
     while_folding = """
@@ -211,26 +234,22 @@ test "a stopped run ends with its waste, in which the batches written off are ja
       Folding lost 100.00% with jams included.
 
       """
-    expect stopped_learning_leaflet(26m).ends_with(while_folding)
+    later = stop_run(job, steady_shop(), 26m)
+    expect later.exit_code == 130 and later.stdout.ends_with(while_folding)
   })
 }
 
 test "learning doesn't change the estimate" with scenarios {
   with_tool(() => {
-    expect estimate_changed(`"title"`, `"learning":{"after":1},"title"`)
-      == run_command("estimate job")
+    expect run_estimate(Job { ..leaflet(), learning: Learning { after: 1 } })
+      == run_estimate(cushioned_leaflet())
   })
 }
 
 test "sheets that were printed and never folded are reported as left flat" with scenarios {
   with_tool(() => {
     // Each section has 400 good sheets. The one folder is setting up for the cover, which takes 90.
-    write_file("job", json.encode(Job { ..leaflet(), folders: 1 }))
-    write_file("shop", json.encode(steady_shop()))
-    process = start_command("run job shop --speed 1")
-    _ = tasks.sleep(17m)
-    process.signal(:int)
-    expect process.wait_for_exit(1s) == 130
+    ran = stop_run(Job { ..leaflet(), folders: 1 }, steady_shop(), 17m)
     expected = """
                   Sheets  Sheets          Spoiled  Spoiled  Spoiled  Left    Left
       Section  estimated    used  Bound  printing  folding  binding  flat  folded
@@ -238,11 +257,13 @@ test "sheets that were printed and never folded are reported as left flat" with 
       text         1,350   1,100      0       700        0        0   400       0
       Total        2,700   2,200      0     1,400       90        0   710       0
       """
-    expect process.stdout().contains(expected)
+    expect ran.exit_code == 130 and ran.stdout.contains(expected)
   })
 }
 
-fn run_in(shop: Str) -> CommandResult {
+// Runs the leaflet in a shop that's given as JSON.
+fn run_in_json(shop: Str) -> CommandResult {
+  write_file("job", json.encode(leaflet()))
   write_file("shop", shop)
   run_command("run job shop")
 }
@@ -251,18 +272,19 @@ test "a shop that makes no sense is refused" with scenarios {
   with_tool(() => {
     jam = Jam { stage: :press, section: "index", at: 1, spoils: 1 }
     shop = json.encode(steady_shop([jam]))
-    expect run_in(shop) == refusal("shop: a jam is in index, but the job has no such section")
-    expect run_in(shop.replace(`"stage":"press"`, `"stage":"binder"`))
+    expect run_in_json(shop) == refusal("shop: a jam is in index, but the job has no such section")
+    expect run_in_json(shop.replace(`"stage":"press"`, `"stage":"binder"`))
       == refusal(`shop: "jams[0]": a jam names a section unless it's in the binder`)
-    expect run_in(shop.replace(`"section":"index",`, ""))
+    expect run_in_json(shop.replace(`"section":"index",`, ""))
       == refusal(`shop: "jams[0]": a jam names a section unless it's in the binder`)
-    expect run_in(shop.replace(`"min_waste_percent":20`, `"min_waste_percent":21`))
+    expect run_in_json(shop.replace(`"min_waste_percent":20`, `"min_waste_percent":21`))
       == refusal(`shop: "press": min_waste_percent is above max_waste_percent`)
   })
 }
 
 test "a wrong option and a lost report have exit codes of their own" with scenarios {
   with_tool(() => {
+    write_inputs(cushioned_leaflet(), jamming_shop())
     expect run_command("run job shop --speed 0").exit_code == 2
     process = start_command("run job shop")
     process.close_output()
@@ -270,25 +292,20 @@ test "a wrong option and a lost report have exit codes of their own" with scenar
   })
 }
 
-// A shop whose waste varies, so that a report shows the seed and the size of the batches.
-fn unsteady_shop() -> Text {
-  json.encode(Shop { press: wasting(10, 40), folder: wasting(0, 9), binder: wasting(0, 9) })
-}
-
 test "the seed picks the waste, and is 1 by default" with scenarios {
+  job = cushioned_leaflet()
+  shop = Shop { press: wasting(10, 40), folder: wasting(0, 9), binder: wasting(0, 9) }
   with_tool(() => {
-    write_file("shop", unsteady_shop())
-    reports =
-      ["1", "2", "-1"].map(seed => run_command("run job shop --speed 1 --seed={seed}").stdout)
+    reports = ["1", "2", "-1"].map(seed => run_in(job, shop, "--speed 1 --seed={seed}").stdout)
     expect Set.of(reports).size == 3
-    expect run_command("run job shop --speed 1 --seed 2").stdout == reports[1]
-    expect run_command("run job shop --speed 1").stdout == reports[0]
+    expect run_in(job, shop, "--speed 1 --seed 2").stdout == reports[1]
+    expect run_in(job, shop, "--speed 1").stdout == reports[0]
   })
 }
 
-fn time_to_run(options: Str) -> Duration {
+fn time_to_run(shop: Shop, options: Str) -> Duration {
   start = Clock.monotonic()
-  expect run_command("run job shop {options}").exit_code == 0
+  expect run_in(cushioned_leaflet(), shop, options).exit_code == 0
   Clock.monotonic() - start
 }
 
@@ -296,9 +313,9 @@ test "the machines run an hour's work in a second, unless a speed is given" with
   with_tool(() => {
     // Three setups of an hour each follow one another, and the sheets themselves take no time.
     quick = Behavior { ..wasting(0, 0), setup_minutes: 60, sheets_per_hour: 100_000_000 }
-    write_file("shop", json.encode(Shop { press: quick, folder: quick, binder: quick }))
-    expect time_to_run("").seconds() == 3
-    expect time_to_run("--speed 60").seconds() == 180
+    shop = Shop { press: quick, folder: quick, binder: quick }
+    expect time_to_run(shop, "").seconds() == 3
+    expect time_to_run(shop, "--speed 60").seconds() == 180
   })
 }
 
@@ -313,17 +330,6 @@ const learning_prices = PriceList {
 fn learning_job(title: Str, booklets: Quantity, learning: Learning) -> Job {
   job = example_job(title, booklets, stock: 5000, prices: learning_prices)
   Job { ..job, batch_size: 5000, learning }
-}
-
-fn expect_run(job: Job, shop: Shop, report_text: Str, exit_code: Int = 0, progress: Str = "") {
-  with_tool(() => {
-    write_file("job", json.encode(job))
-    write_file("shop", json.encode(shop))
-    ran = run_command("run job shop --speed 60")
-    expect ran.stdout == report_text and ran.exit_code == exit_code
-    expect ran.stderr.contains(progress)
-    expect ran.stderr.contains("forecasting") == progress.contains("forecasting")
-  })
 }
 
 test "a wasteful folder is caught while the run is still on the press" with scenarios {
@@ -785,8 +791,7 @@ test "scrap_percent doesn't change the estimate" with scenarios {
 
     """
   with_tool(() => {
-    write_file("job", json.encode(job))
-    expect run_command("estimate job") == CommandResult { stdout: expected }
+    expect run_estimate(job) == CommandResult { stdout: expected }
   })
 }
 
@@ -800,9 +805,7 @@ test "with no top-up, a batch gets a line only if it has something left to scrap
   job = Job { ..example_job("No spare paper", 300, stock: 335), batch_size: 100, scrap_percent: 10 }
   shop = flawless_shop([Jam { stage: :press, section: "text", at: 21, spoils }])
   with_tool(() => {
-    write_file("job", json.encode(job))
-    write_file("shop", json.encode(shop))
-    expect run_command("run job shop --speed 60").stderr
+    expect run_in(job, shop, "--speed 60").stderr
       == "press 1 sets up for text\n{lines}folder 1 sets up for text\nbinder 1 sets up for booklets\n"
   })
 }
@@ -810,19 +813,10 @@ test "with no top-up, a batch gets a line only if it has something left to scrap
 const catalogue: [u8] = embed "../examples/catalogue.json"
 const good_day: [u8] = embed "../examples/good-day.json"
 
-// Writes the catalogue as the job, with some of its JSON replaced, and the good day as the shop.
-fn write_catalogue(from: Str, to: Str) {
-  write_file("job", catalogue.replace(from, to))
-  write_file("shop", good_day)
-}
-
 test "a stop during the setups bills just the setups and their sheets" with scenarios {
+  job = Job { ..json.decode_strict<Job>(catalogue), batch_size: 10_000 }
   with_tool(() => {
-    write_catalogue(`"batch_size": 250`, `"batch_size": 10000`)
-    process = start_command("run job shop --speed 1")
-    _ = tasks.sleep(1s)
-    process.signal(:int)
-    expect process.wait_for_exit(1s) == 130
+    ran = stop_run(job, json.decode_strict<Shop>(good_day), 1s)
     expected = """
       Spring catalogue: 5,000 booklets of 3 sections
       Finished 0 booklets, 5,000 short: the run was stopped.
@@ -845,7 +839,7 @@ test "a stop during the setups bills just the setups and their sheets" with scen
       Total          2,429.96  205.78   -2,224.18
 
       """
-    expect process.stdout() == expected
+    expect ran.exit_code == 130 and ran.stdout == expected
   })
 }
 
@@ -925,8 +919,6 @@ test "each stage that had a jam gives its loss, in the table's order" with scena
   expect_run(job, shop, expected, exit_code: 1)
 }
 
-fn warning(message: Str) -> Text { "printrun: warning: {message}\n" }
-
 test "a batch within its allowance is kept, with a warning about scrap_percent" with scenarios {
   var job = Job { ..example_job("Kept within the allowance", 360), scrap_percent: 10 }
   job.press.waste_percent = 25
@@ -951,11 +943,10 @@ test "a batch within its allowance is kept, with a warning about scrap_percent" 
 
     """
   with_tool(() => {
-    write_file("job", json.encode(job))
-    write_file("shop", json.encode(Shop { ..flawless_shop(), press: exactly(24) }))
+    shop = Shop { ..flawless_shop(), press: exactly(24) }
     stderr = warning("scrap_percent acts as 25.00% for printing, its allowance")
-    expect run_command("run job shop --quiet") == CommandResult { stdout: expected, stderr }
-    expect run_command("run job shop").stderr.starts_with(stderr + "press 1 sets up for text\n")
+    expect run_in(job, shop, "--quiet") == CommandResult { stdout: expected, stderr }
+    expect run_in(job, shop).stderr.starts_with(stderr + "press 1 sets up for text\n")
   })
 }
 
@@ -989,9 +980,8 @@ test "an estimate warns of an allowance above scrap_percent, but not of an equal
 
     """
   with_tool(() => {
-    write_file("job", json.encode(job))
     stderr = warning("scrap_percent acts as 2.01% for folding, its allowance")
-    expect run_command("estimate job") == CommandResult { stdout: expected, stderr }
+    expect run_estimate(job) == CommandResult { stdout: expected, stderr }
   })
 }
 
@@ -999,8 +989,7 @@ test "a command that's refused gives just its refusal" with scenarios {
   with_tool(() => {
     write_file("job", json.encode(Job { ..leaflet(), scrap_percent: 10 }))
     expect run_command("run job x") == refusal(`"x": no such file or folder`)
-    write_file("job", json.encode(Job { ..leaflet(stock: 1349), scrap_percent: 10 }))
-    expect run_command("estimate job")
+    expect run_estimate(Job { ..leaflet(stock: 1349), scrap_percent: 10 })
       == refusal("cover needs 1,350 sheets, but its stock is 1,349")
   })
 }
@@ -1027,10 +1016,7 @@ test "each stage that keeps batches over scrap_percent is named, with the limit 
   }
 
   with_tool(() => {
-    write_file("job", json.encode(job))
-    write_file("shop", json.encode(flawless_shop()))
-    for command in ["estimate job", "run job shop --quiet"] {
-      ran = run_command(command)
+    for ran in [run_estimate(job), run_in(job, flawless_shop(), "--quiet")] {
       expect ran.stderr == expected and ran.exit_code == 0
     }
   })
@@ -1064,9 +1050,7 @@ test "a jam that's out of reach gives the report that no jam does, and a warning
 
     """
   with_tool(() => {
-    write_file("job", json.encode(job))
-    write_file("shop", json.encode(flawless_shop([jam])))
-    expect run_command("run job shop --quiet")
+    expect run_in(job, flawless_shop([jam]), "--quiet")
       == CommandResult { stdout: expected, stderr: warning("jam 1 did nothing: {reason}") }
   })
 }
@@ -1094,9 +1078,7 @@ test "missed jams are numbered in the shop's order, and a rerun's sheets are wit
   ]
 
   with_tool(() => {
-    write_file("job", json.encode(job))
-    write_file("shop", json.encode(shop))
-    ran = run_command("run job shop --speed 1")
+    ran = run_in(job, shop, "--speed 1")
     expect ran.stdout.contains("text           335     405") and ran.exit_code == 0
     expect ran.stderr.ends_with(expected.map(line => warning(line)).join(""))
     expect ran.stderr.count("warning") == expected.size
@@ -1109,18 +1091,17 @@ test "a run that's out of paper warns of missed jams, but one that's stopped doe
     Jam { stage: :binder, at: 1, spoils: 10 },
     Jam { stage: :binder, at: 1, spoils: 11 },
   ]
+
+  shop = Shop { ..steady_shop(jams), press: wasting(100, 100) }
   with_tool(() => {
-    write_file("shop", json.encode(Shop { ..steady_shop(jams), press: wasting(100, 100) }))
-    ran = run_command("run job shop --quiet")
+    ran = run_in(cushioned_leaflet(), shop, "--quiet")
     expect ran.exit_code == 1
     expect ran.stderr
       == warning("jam 1 did nothing: it ends within the setup sheets")
         + warning("jam 2 did nothing: the run never reached it")
 
-    process = start_command("run job shop --speed 1 --quiet")
-    _ = tasks.sleep(17m)
-    process.signal(:int)
-    expect process.wait_for_exit(1s) == 130 and process.stderr() == ""
+    stopped = stop_run(cushioned_leaflet(), shop, 17m, options: "--quiet")
+    expect stopped.exit_code == 130 and stopped.stderr == ""
   })
 }
 
@@ -1146,15 +1127,13 @@ test "a jam gets a warning just when the report is the same without it" (
   sim.set_max_delay(0ms)
   job = Job { ..small.job(), scrap_percent: none }
   with_tool(() => {
-    write_file("job", json.encode(job))
-    write_file("shop", json.encode(flawless_shop()))
-    without = run_command("run job shop --speed 1 --quiet")
+    without = run_in(job, flawless_shop(), "--speed 1 --quiet")
 
     // The jam is near the end of the setup sheets, or near the last sheet.
     at = offset + if is_near_end { max(sheets_taken(without.stdout, stage) - 2, 1) } else { 1 }
     section: Text? = if stage is :binder { none } else { "part 0" }
-    write_file("shop", json.encode(flawless_shop([Jam { stage, section, at, spoils: 1 + length }])))
-    ran = run_command("run job shop --speed 1 --quiet")
+    jam = Jam { stage, section, at, spoils: 1 + length }
+    ran = run_in(job, flawless_shop([jam]), "--speed 1 --quiet")
 
     terms = [job.press, job.folder, job.binder][Int(stage)]
     expect ran.stderr

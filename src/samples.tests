@@ -26,6 +26,8 @@ pub fn leaflet(booklets: Quantity = 900, stock: Sheets = 5000) -> Job {
   }
 }
 
+pub fn cushioned_leaflet() -> Job { Job { ..leaflet(), cushion: 20 } }
+
 pub data PriceList { paper_per_thousand: Price, press: Terms, folder: Terms, binder: Terms }
 
 // These allow for setups, and for no running waste.
@@ -57,6 +59,14 @@ pub fn wasting(min_waste_percent: Waste, max_waste_percent: Waste) -> Behavior {
 // A shop that spoils just what the leaflet allows, apart from its jams.
 pub fn steady_shop(take jams: List<Jam> = []) -> Shop {
   Shop { press: wasting(20, 20), folder: wasting(0, 0), binder: wasting(0, 0), jams }
+}
+
+// The press makes up for its jam. The folder's comes after the leaflet's run has left the press.
+pub fn jamming_shop() -> Shop {
+  steady_shop([
+    Jam { stage: :press, section: "cover", at: 101, spoils: 100 },
+    Jam { stage: :folder, section: "text", at: 961, spoils: 40 },
+  ])
 }
 
 // A machine that takes no time to set up, and always spoils the same share.
