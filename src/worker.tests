@@ -92,7 +92,7 @@ fn Piles.new(job: Job, seed: Int) -> Piles {
   Piles { job, rng: random.new(seed), blank, flat: empty, folded: empty, spoiled: empty }
 }
 
-fn sheets_taken(terms: job.Terms, batch: Batch) -> Int {
+fn sheets_with_setup(terms: job.Terms, batch: Batch) -> Int {
   batch.feed.sheets + if batch.feed.begins_with_setup { terms.setup_sheets } else { 0 }
 }
 
@@ -104,19 +104,19 @@ Piles is Machines {
     good = batch.feed.sheets - plain_loss(@job, batch, spoiled)
     match batch.step {
       :print(at) => {
-        taken = sheets_taken(@job.press, batch)
+        taken = sheets_with_setup(@job.press, batch)
         @blank[at] -= taken
         @flat[at] += good
         @spoiled[at] += taken - good
       }
       :fold(at) => {
-        taken = sheets_taken(@job.folder, batch)
+        taken = sheets_with_setup(@job.folder, batch)
         @flat[at] -= taken
         @folded[at] += good
         @spoiled[at] += taken - good
       }
       :bind => {
-        taken = sheets_taken(@job.binder, batch)
+        taken = sheets_with_setup(@job.binder, batch)
         for edit pile in @folded { pile -= taken }
         for edit pile in @spoiled { pile += taken - good }
         @booklets += good
@@ -151,7 +151,7 @@ fn work_done(stage: job.Stage, terms: job.Terms) -> Work {
 
   Work {
     setups: batches.count(batch => batch.feed.begins_with_setup),
-    fed: batches.sum(batch => sheets_taken(terms, batch)),
+    fed: batches.sum(batch => sheets_with_setup(terms, batch)),
   }
 }
 
