@@ -1,9 +1,9 @@
-// These tests run the real main on a simulated machine.
+// Runs the real main on a simulated machine. The tests here are of bad input and the options. Those
+// of what the commands print are in end_to_end/, and share the helpers at the top of this file.
 import tasks
 import unix
 import server/scenarios { CommandResult, run_command, start_command, write_file }
-import ./job { Learning }
-import ./samples { cushioned_leaflet, example_job, jamming_shop, leaflet, steady_shop, wasting }
+import ./samples { cushioned_leaflet, jamming_shop, leaflet, steady_shop, wasting }
 import ./stand_ins { Behavior, Jam }
 
 // Runs a scene on a machine that has the tool, and no files.
@@ -55,31 +55,6 @@ fn refusal(message: Str) -> CommandResult {
   CommandResult { exit_code: 2, stderr: "printrun: {message}\n" }
 }
 
-test "estimate prints the starting quantities and the cost" with scenarios {
-  with_tool(() => {
-    expected = """
-      Leaflet: 900 booklets of 2 sections
-
-      Sheets of each section  Start with
-      Printing                     1,350
-      Folding                      1,000
-      Binding                        910
-
-      Cost           Estimate
-      Paper            202.50
-      Press setups      80.00
-      Printing          27.00
-      Folder setups     80.00
-      Folding           20.00
-      Binder setup      40.00
-      Binding            9.10
-      Total            458.60
-
-      """
-    expect run_estimate(cushioned_leaflet()) == CommandResult { stdout: expected }
-  })
-}
-
 // Estimates the leaflet, with some of its JSON replaced.
 fn estimate_changed(from: Str, to: Str) -> CommandResult {
   write_file("changed", json.encode(leaflet()).replace(from, to))
@@ -106,93 +81,6 @@ test "a job that makes no sense is refused" with scenarios {
   })
 }
 
-test "run reports each decision, and then the outcome against the estimate" with scenarios {
-  with_tool(() => {
-    progress = """
-      press 1 sets up for cover
-      press 2 sets up for text
-      press 1 spoiled 180 of 500 (cover)
-        extending the run of cover by 125 sheets
-      folder 1 sets up for cover
-      folder 2 sets up for text
-      binder 1 sets up for booklets
-      folder 2 spoiled 40 of 100 (text)
-        paying for another setup to print 175 sheets of text
-      press 1 sets up for text
-
-      """
-    expected = """
-      Leaflet: 900 booklets of 2 sections
-      Finished 900 booklets.
-
-                  Sheets  Sheets          Spoiled  Spoiled  Spoiled  Left    Left
-      Section  estimated    used  Bound  printing  folding  binding  flat  folded
-      cover        1,350   1,475    900       455       90       10     0      20
-      text         1,350   1,525    900       465      130       10     0      20
-      Total        2,700   3,000  1,800       920      220       20     0      40
-
-      Cost           Estimate  Actual  Difference
-      Paper            202.50  223.75      +21.25
-      Press setups      80.00  120.00      +40.00
-      Printing          27.00   30.00       +3.00
-      Folder setups     80.00   80.00        0.00
-      Folding           20.00   20.80       +0.80
-      Binder setup      40.00   40.00        0.00
-      Binding            9.10    9.10        0.00
-      Total            458.60  523.65      +65.05
-
-      """
-    expect run_in(cushioned_leaflet(), jamming_shop(), "--speed 60")
-      == CommandResult { stdout: expected, stderr: progress }
-    expect run_in(cushioned_leaflet(), jamming_shop(), "--speed 60 -q")
-      == CommandResult { stdout: expected }
-  })
-}
-
-test "a binder that spoils everything ends the run when the paper does" with scenarios {
-  with_tool(() => {
-    ran = run_in(cushioned_leaflet(), Shop { ..steady_shop(), binder: wasting(100, 100) })
-    expect ran.exit_code == 1
-    expect ran.stdout.contains("Finished 0 booklets, 900 short: the paper ran out.")
-  })
-}
-
-test "a rerun that's no longer needed is reported as canceled, and isn't billed" with scenarios {
-  with_tool(() => {
-    var job = Job { ..leaflet(), presses: 1 }
-    job.sections[1].stock = 1350
-    shop = steady_shop([
-      Jam { stage: :folder, section: "cover", at: 971, spoils: 30 },
-      Jam { stage: :press, section: "text", at: 1101, spoils: 250 },
-    ])
-
-    ran = run_in(job, shop, "--speed 60")
-    progress = """
-      press 1 sets up for cover
-      folder 1 sets up for cover
-      press 1 sets up for text
-      folder 1 spoiled 30 of 100 (cover)
-        paying for another setup to print 138 sheets of cover
-      folder 2 sets up for text
-      press 1 spoiled 250 of 250 (text)
-        canceling the setup to print 138 sheets of cover
-      binder 1 sets up for booklets
-
-      """
-    expect ran.stderr == progress
-    expect ran.stdout.contains("Finished 700 booklets, 200 short: the paper ran out.")
-    expect ran.stdout.contains("Paper            202.50  202.50        0.00")
-    expect ran.stdout.contains("Press setups      80.00   80.00        0.00")
-  })
-}
-
-test "learning doesn't change the estimate" with scenarios {
-  with_tool(() => {
-    expect run_estimate(Job { ..leaflet(), learning: Learning { after: 1 } })
-      == run_estimate(cushioned_leaflet())
-  })
-}
-
 // Runs the leaflet in a shop that's given as JSON.
 fn run_in_json(shop: Str) -> CommandResult {
   write_file("job", json.encode(leaflet()))
@@ -211,6 +99,15 @@ test "a shop that makes no sense is refused" with scenarios {
       == refusal(`shop: "jams[0]": a jam names a section unless it's in the binder`)
     expect run_in_json(shop.replace(`"min_waste_percent":20`, `"min_waste_percent":21`))
       == refusal(`shop: "press": min_waste_percent is above max_waste_percent`)
+  })
+}
+
+test "a command that's refused gives just its refusal" with scenarios {
+  with_tool(() => {
+    write_file("job", json.encode(Job { ..leaflet(), scrap_percent: 10 }))
+    expect run_command("run job x") == refusal(`"x": no such file or folder`)
+    expect run_estimate(Job { ..leaflet(stock: 1349), scrap_percent: 10 })
+      == refusal("cover needs 1,350 sheets, but its stock is 1,349")
   })
 }
 
@@ -248,42 +145,5 @@ test "the machines run an hour's work in a second, unless a speed is given" with
     shop = Shop { press: quick, folder: quick, binder: quick }
     expect time_to_run(shop, "").seconds() == 3
     expect time_to_run(shop, "--speed 60").seconds() == 180
-  })
-}
-
-test "scrap_percent doesn't change the estimate" with scenarios {
-  var job = Job { ..example_job("Same estimate", 1000, ["cover", "text"]), scrap_percent: 99 }
-  job.press.waste_percent = 3
-  job.folder.waste_percent = 2
-  expected = """
-    Same estimate: 1,000 booklets of 2 sections
-
-    Sheets of each section  Start with
-    Printing                     1,089
-    Folding                      1,036
-    Binding                      1,005
-
-    Cost           Estimate
-    Paper            217.80
-    Press setups     160.00
-    Printing          43.56
-    Folder setups     50.00
-    Folding           20.72
-    Binder setup      40.00
-    Binding           30.15
-    Total            562.23
-
-    """
-  with_tool(() => {
-    expect run_estimate(job) == CommandResult { stdout: expected }
-  })
-}
-
-test "a command that's refused gives just its refusal" with scenarios {
-  with_tool(() => {
-    write_file("job", json.encode(Job { ..leaflet(), scrap_percent: 10 }))
-    expect run_command("run job x") == refusal(`"x": no such file or folder`)
-    expect run_estimate(Job { ..leaflet(stock: 1349), scrap_percent: 10 })
-      == refusal("cover needs 1,350 sheets, but its stock is 1,349")
   })
 }
