@@ -9,6 +9,17 @@ import ./station { Feed }
 import ./top_ups { TopUp }
 import ./worker { Actions }
 
+// Runs a job in a shop that spoils up to 60%, and stops it if it's still going after `minutes`.
+// Returns its outcome and its report.
+fn wasteful_run(job: Job, seed: Int, minutes: u8) -> (Outcome, Text) {
+  estimated = estimate.of(job)
+  shop = Shop { press: wasting(0, 60), folder: wasting(0, 60), binder: wasting(0, 60) }
+  with Machines = StandIns.new(job, shop, seed, 1) {
+    ran = tasks.limit_waits(1m * Int(minutes), () => worker.run(job, estimated))
+    (ran, outcome_text(job, estimated, ran))
+  }
+}
+
 // The numbers in the first row with this label, as they're printed.
 fn printed_counts(text: Str, label: Str) -> List<Int> {
   row = text.lines().first_where(line => line.starts_with(label)) else panic("no row for {label}")
@@ -33,17 +44,13 @@ test "whenever a run ends, the printed rows are its tallies, and add up across a
   minutes: u8,
 ) {
   job = small.job()
-  estimated = estimate.of(job)
-  shop = Shop { press: wasting(0, 60), folder: wasting(0, 60), binder: wasting(0, 60) }
-  with Machines = StandIns.new(job, shop, seed, 1) {
-    ran = tasks.limit_waits(1m * Int(minutes), () => worker.run(job, estimated))
-    printed = outcome_text(job, estimated, ran)
-    rows = job.sections.map(section => printed_counts(printed, section.name))
-    expect rows == ran.tallies.map(tally => [estimated.quantities.to_print] + counts_of(tally))
-    expect rows.all(row => row[1] == row[2..].sum())
-    expect printed_counts(printed, "Total")
-      == List.filled_by(8, column => rows.sum(row => row[column]))
-  }
+  (ran, printed) = wasteful_run(job, seed, minutes)
+  rows = job.sections.map(section => printed_counts(printed, section.name))
+  to_print = estimate.of(job).quantities.to_print
+  expect rows == ran.tallies.map(tally => [to_print] + counts_of(tally))
+  expect rows.all(row => row[1] == row[2..].sum())
+  expect printed_counts(printed, "Total")
+    == List.filled_by(8, column => rows.sum(row => row[column]))
 }
 
 // The sheets that the waste table's row accounts for as spoiled. Its percentages aren't counts.
@@ -60,18 +67,13 @@ test "whenever a run ends, the waste table and the setups add up to what each st
   minutes: u8,
 ) {
   job = SmallJob { ..small, learning }.job()
-  estimated = estimate.of(job)
-  shop = Shop { press: wasting(0, 60), folder: wasting(0, 60), binder: wasting(0, 60) }
-  with Machines = StandIns.new(job, shop, seed, 1) {
-    ran = tasks.limit_waits(1m * Int(minutes), () => worker.run(job, estimated))
-    printed = outcome_text(job, estimated, ran)
-    expect printed_waste(printed, "Printing") + ran.usage.press.setups * job.press.setup_sheets
-      == ran.tallies.sum(tally => tally.spoiled_printing)
-    expect printed_waste(printed, "Folding") + ran.usage.folder.setups * job.folder.setup_sheets
-      == ran.tallies.sum(tally => tally.spoiled_folding)
-    expect printed_waste(printed, "Binding") + ran.usage.binder.setups * job.binder.setup_sheets
-      == ran.tallies[0].spoiled_binding
-  }
+  (ran, printed) = wasteful_run(job, seed, minutes)
+  expect printed_waste(printed, "Printing") + ran.usage.press.setups * job.press.setup_sheets
+    == ran.tallies.sum(tally => tally.spoiled_printing)
+  expect printed_waste(printed, "Folding") + ran.usage.folder.setups * job.folder.setup_sheets
+    == ran.tallies.sum(tally => tally.spoiled_folding)
+  expect printed_waste(printed, "Binding") + ran.usage.binder.setups * job.binder.setup_sheets
+    == ran.tallies[0].spoiled_binding
 }
 
 // The line that gives a stage's whole loss, worked out from the sheets that it took and spoiled.
@@ -89,30 +91,26 @@ test "whenever a run ends, each stage that had a jam gives all that it lost outs
   minutes: u8,
 ) {
   job = SmallJob { ..small, learning }.job()
-  estimated = estimate.of(job)
-  shop = Shop { press: wasting(0, 60), folder: wasting(0, 60), binder: wasting(0, 60) }
-  with Machines = StandIns.new(job, shop, seed, 1) {
-    ran = tasks.limit_waits(1m * Int(minutes), () => worker.run(job, estimated))
-    log = ran.waste_log else panic("the job learns")
-    var lines = ""
-    if log.press.jams > 0 {
-      spoiled = ran.tallies.sum(tally => tally.spoiled_printing)
-      lines += plain_loss_line("Printing", ran.usage.press, job.press, spoiled)
-    }
-
-    if log.folder.jams > 0 {
-      spoiled = ran.tallies.sum(tally => tally.spoiled_folding)
-      lines += plain_loss_line("Folding", ran.usage.folder, job.folder, spoiled)
-    }
-
-    if log.binder.jams > 0 {
-      spoiled = ran.tallies[0].spoiled_binding
-      lines += plain_loss_line("Binding", ran.usage.binder, job.binder, spoiled)
-    }
-
-    ending = waste_table(log) + if lines.is_empty() { "" } else { "\n{lines}" }
-    expect outcome_text(job, estimated, ran).ends_with(ending)
+  (ran, printed) = wasteful_run(job, seed, minutes)
+  log = ran.waste_log else panic("the job learns")
+  var lines = ""
+  if log.press.jams > 0 {
+    spoiled = ran.tallies.sum(tally => tally.spoiled_printing)
+    lines += plain_loss_line("Printing", ran.usage.press, job.press, spoiled)
   }
+
+  if log.folder.jams > 0 {
+    spoiled = ran.tallies.sum(tally => tally.spoiled_folding)
+    lines += plain_loss_line("Folding", ran.usage.folder, job.folder, spoiled)
+  }
+
+  if log.binder.jams > 0 {
+    spoiled = ran.tallies[0].spoiled_binding
+    lines += plain_loss_line("Binding", ran.usage.binder, job.binder, spoiled)
+  }
+
+  ending = waste_table(log) + if lines.is_empty() { "" } else { "\n{lines}" }
+  expect printed.ends_with(ending)
 }
 
 fn ended(ending: outcome.Ending, finished: Int) -> Outcome {
