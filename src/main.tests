@@ -3,7 +3,9 @@
 import tasks
 import unix
 import server/scenarios { CommandResult, run_command, start_command, write_file }
-import ./samples { cushioned_leaflet, jamming_shop, leaflet, steady_shop, wasting }
+import ./samples {
+  cushioned_leaflet, example_job, flawless_shop, jamming_shop, leaflet, steady_shop, wasting,
+}
 import ./stand_ins { Behavior, Jam }
 
 // Runs a scene on a machine that has the tool, and no files.
@@ -81,6 +83,14 @@ test "a job that makes no sense is refused" with scenarios {
   })
 }
 
+test "a job is refused if any section is one sheet short" with scenarios {
+  var job = example_job("One sheet short", 200, ["cover", "text"], stock: 235)
+  job.sections[1].stock = 234
+  with_tool(() => {
+    expect run_estimate(job) == refusal("text needs 235 sheets, but its stock is 234")
+  })
+}
+
 // Runs the leaflet in a shop that's given as JSON.
 fn run_in_json(shop: Str) -> CommandResult {
   write_file("job", json.encode(leaflet()))
@@ -99,6 +109,16 @@ test "a shop that makes no sense is refused" with scenarios {
       == refusal(`shop: "jams[0]": a jam names a section unless it's in the binder`)
     expect run_in_json(shop.replace(`"min_waste_percent":20`, `"min_waste_percent":21`))
       == refusal(`shop: "press": min_waste_percent is above max_waste_percent`)
+  })
+}
+
+test "a jam in a section that the job lacks is refused, and the earliest is named" with scenarios {
+  job = example_job("No such section", 200)
+  jam = Jam { stage: :press, section: "index", at: 21, spoils: 5 }
+  expected = refusal("shop: a jam is in index, but the job has no such section")
+  with_tool(() => {
+    expect run_in(job, flawless_shop([jam])) == expected
+    expect run_in(job, flawless_shop([Jam { ..jam, section: "insert", at: 22 }, jam])) == expected
   })
 }
 

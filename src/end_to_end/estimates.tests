@@ -1,5 +1,6 @@
 // What the `estimate` command prints.
-import server/scenarios { CommandResult }
+import json
+import server/scenarios { CommandResult, run_command, write_file }
 import ../job { Job, Learning }
 import ../main { run_estimate, with_tool }
 import ../samples { cushioned_leaflet, example_job, leaflet }
@@ -61,5 +62,38 @@ test "scrap_percent doesn't change the estimate" with scenarios {
     """
   with_tool(() => {
     expect run_estimate(job) == CommandResult { stdout: expected }
+  })
+}
+
+test "half a cent is rounded up for each section's paper, and a price may be quoted"
+    with scenarios {
+  var job = example_job("Half a cent", 15, ["cover", "text"], stock: 50)
+  for edit section in job.sections { section.paper_per_thousand = 62.5 }
+  job.folder.cost_per_thousand = 7.5
+  job.binder.cost_per_thousand = 30.2
+  quoted = json.encode(job).replace("62.50", `"62.50"`)
+  expect quoted.contains(`"paper_per_thousand":"62.50"`)
+  expected = """
+    Half a cent: 15 booklets of 2 sections
+
+    Sheets of each section  Start with
+    Printing                        50
+    Folding                         30
+    Binding                         20
+
+    Cost           Estimate
+    Paper              6.26
+    Press setups     160.00
+    Printing           2.00
+    Folder setups     50.00
+    Folding            0.45
+    Binder setup      40.00
+    Binding            0.60
+    Total            259.31
+
+    """
+  with_tool(() => {
+    write_file("job", quoted)
+    expect run_command("estimate job") == CommandResult { stdout: expected }
   })
 }

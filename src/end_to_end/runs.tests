@@ -1,8 +1,11 @@
 // The progress and the report of a run that neither learns nor scraps.
 import server/scenarios { CommandResult }
 import ../job { Job }
-import ../main { run_in, with_tool }
-import ../samples { cushioned_leaflet, jamming_shop, leaflet, steady_shop, wasting }
+import ../main { expect_run, run_in, with_tool }
+import ../samples {
+  cushioned_leaflet, exactly, example_job, flawless_shop, jamming_shop, leaflet, steady_shop,
+  wasting,
+}
 import ../stand_ins { Jam, Shop }
 
 test "run reports each decision, and then the outcome against the estimate" with scenarios {
@@ -48,12 +51,142 @@ test "run reports each decision, and then the outcome against the estimate" with
   })
 }
 
+test "a top-up aims for the cushion, which is left over" with scenarios {
+  job = Job { ..example_job("A top-up with a cushion", 200), cushion: 30 }
+  shop = flawless_shop([Jam { stage: :press, section: "text", at: 21, spoils: 40 }])
+  progress = """
+    press 1 spoiled 40 of 215 (text)
+      extending the run of text by 70 sheets
+    """
+  expected = """
+    A top-up with a cushion: 200 booklets of 1 section
+    Finished 200 booklets.
+
+                Sheets  Sheets          Spoiled  Spoiled  Spoiled  Left    Left
+    Section  estimated    used  Bound  printing  folding  binding  flat  folded
+    text           235     305    200        60       10        5     0      30
+    Total          235     305    200        60       10        5     0      30
+
+    Cost           Estimate  Actual  Difference
+    Paper             23.50   30.50       +7.00
+    Press setups      80.00   80.00        0.00
+    Printing           4.70    6.10       +1.40
+    Folder setups     25.00   25.00        0.00
+    Folding            2.15    2.45       +0.30
+    Binder setup      40.00   40.00        0.00
+    Binding            6.15    6.15        0.00
+    Total            181.50  190.20       +8.70
+
+    """
+  expect_run(job, shop, expected, progress: progress)
+}
+
+test "jams that overlap each other and the setup spoil each sheet once" with scenarios {
+  job = example_job("Overlapping jams", 200)
+  shop = flawless_shop([
+    Jam { stage: :press, section: "text", at: 61, spoils: 30 },
+    Jam { stage: :press, section: "text", at: 11, spoils: 60 },
+  ])
+
+  progress = """
+    press 1 spoiled 70 of 215 (text)
+      extending the run of text by 70 sheets
+    """
+  expected = """
+    Overlapping jams: 200 booklets of 1 section
+    Finished 200 booklets.
+
+                Sheets  Sheets          Spoiled  Spoiled  Spoiled  Left    Left
+    Section  estimated    used  Bound  printing  folding  binding  flat  folded
+    text           235     305    200        90       10        5     0       0
+    Total          235     305    200        90       10        5     0       0
+
+    Cost           Estimate  Actual  Difference
+    Paper             23.50   30.50       +7.00
+    Press setups      80.00   80.00        0.00
+    Printing           4.70    6.10       +1.40
+    Folder setups     25.00   25.00        0.00
+    Folding            2.15    2.15        0.00
+    Binder setup      40.00   40.00        0.00
+    Binding            6.15    6.15        0.00
+    Total            181.50  189.90       +8.40
+
+    """
+  expect_run(job, shop, expected, progress: progress)
+}
+
 test "a binder that spoils everything ends the run when the paper does" with scenarios {
   with_tool(() => {
     ran = run_in(cushioned_leaflet(), Shop { ..steady_shop(), binder: wasting(100, 100) })
     expect ran.exit_code == 1
     expect ran.stdout.contains("Finished 0 booklets, 900 short: the paper ran out.")
   })
+}
+
+test "a rerun is paid for even if it can add only one booklet" with scenarios {
+  job = example_job("A rerun for one booklet", 200, stock: 256)
+  shop = flawless_shop([Jam { stage: :folder, section: "text", at: 11, spoils: 50 }])
+  progress = """
+    folder 1 spoiled 50 of 205 (text)
+      paying for another setup to print 21 sheets of text
+    """
+  expected = """
+    A rerun for one booklet: 200 booklets of 1 section
+    Finished 151 booklets, 49 short: the paper ran out.
+
+                Sheets  Sheets          Spoiled  Spoiled  Spoiled  Left    Left
+    Section  estimated    used  Bound  printing  folding  binding  flat  folded
+    text           235     256    151        40       60        5     0       0
+    Total          235     256    151        40       60        5     0       0
+
+    Cost           Estimate  Actual  Difference
+    Paper             23.50   25.60       +2.10
+    Press setups      80.00  160.00      +80.00
+    Printing           4.70    5.12       +0.42
+    Folder setups     25.00   25.00        0.00
+    Folding            2.15    2.16       +0.01
+    Binder setup      40.00   40.00        0.00
+    Binding            6.15    4.68       -1.47
+    Total            181.50  262.56      +81.06
+
+    """
+  expect_run(job, shop, expected, exit_code: 1, progress: progress)
+}
+
+test "a section is topped up only to what another's paper can make" with scenarios {
+  var job = example_job("Only as many as the covers", 200, ["cover", "text"])
+  job.sections[0].stock = 235
+  shop = flawless_shop([
+    Jam { stage: :press, section: "cover", at: 21, spoils: 30 },
+    Jam { stage: :press, section: "text", at: 21, spoils: 50 },
+  ])
+
+  progress = """
+    press 1 spoiled 50 of 215 (text)
+      extending the run of text by 20 sheets
+    """
+  expected = """
+    Only as many as the covers: 200 booklets of 2 sections
+    Finished 170 booklets, 30 short: the paper ran out.
+
+                Sheets  Sheets          Spoiled  Spoiled  Spoiled  Left    Left
+    Section  estimated    used  Bound  printing  folding  binding  flat  folded
+    cover          235     235    170        50       10        5     0       0
+    text           235     255    170        70       10        5     0       0
+    Total          470     490    340       120       20       10     0       0
+
+    Cost           Estimate  Actual  Difference
+    Paper             47.00   49.00       +2.00
+    Press setups     160.00  160.00        0.00
+    Printing           9.40    9.80       +0.40
+    Folder setups     50.00   50.00        0.00
+    Folding            4.30    3.70       -0.60
+    Binder setup      40.00   40.00        0.00
+    Binding            6.15    5.25       -0.90
+    Total            316.85  317.75       +0.90
+
+    """
+  expect_run(job, shop, expected, exit_code: 1, progress: progress)
 }
 
 test "a rerun that's no longer needed is reported as canceled, and isn't billed" with scenarios {
@@ -83,4 +216,41 @@ test "a rerun that's no longer needed is reported as canceled, and isn't billed"
     expect ran.stdout.contains("Paper            202.50  202.50        0.00")
     expect ran.stdout.contains("Press setups      80.00   80.00        0.00")
   })
+}
+
+test "a canceled rerun leaves its section's spare sheets folded" with scenarios {
+  var job = example_job("A canceled rerun", 200, ["cover", "text"])
+  job.sections[1].stock = 235
+  jams: List<Jam> = [
+    Jam { stage: :folder, section: "cover", at: 11, spoils: 30 },
+    Jam { stage: :press, section: "text", at: 21, spoils: 50 },
+  ]
+
+  shop = Shop { ..flawless_shop(jams), press: exactly(0, 150) }
+  progress = """
+    press 1 spoiled 50 of 215 (text)
+      canceling the setup to print 50 sheets of cover
+    """
+  expected = """
+    A canceled rerun: 200 booklets of 2 sections
+    Finished 150 booklets, 50 short: the paper ran out.
+
+                Sheets  Sheets          Spoiled  Spoiled  Spoiled  Left    Left
+    Section  estimated    used  Bound  printing  folding  binding  flat  folded
+    cover          235     235    150        20       40        5     0      20
+    text           235     235    150        70       10        5     0       0
+    Total          470     470    300        90       50       10     0      20
+
+    Cost           Estimate  Actual  Difference
+    Paper             47.00   47.00        0.00
+    Press setups     160.00  160.00        0.00
+    Printing           9.40    9.40        0.00
+    Folder setups     50.00   50.00        0.00
+    Folding            4.30    3.80       -0.50
+    Binder setup      40.00   40.00        0.00
+    Binding            6.15    4.65       -1.50
+    Total            316.85  314.85       -2.00
+
+    """
+  expect_run(job, shop, expected, exit_code: 1, progress: progress)
 }
