@@ -16,7 +16,12 @@ pub type Name = Text where is_name(it), "must be one line of text that isn't bla
 // What a Percent's `units` are at 100%.
 pub const whole = 10_000
 
-pub type Stage = press | folder | binder
+// The stages, in the order that a sheet goes through them, with the words that the user sees.
+pub table Stage | title: Str | work: Str {
+  press         | "Printing" | "printing"
+  folder        | "Folding"  | "folding"
+  binder        | "Binding"  | "binding"
+}
 
 // One sheet makes one copy of a section.
 pub data SectionSpec {
@@ -66,6 +71,14 @@ pub data Job {
 } where has_distinct_names(sections), "two sections have the same name"
 
 pub Job is Json { null_is_none = false }
+
+pub fn Job.terms(self, stage: Stage) -> read Terms {
+  match stage {
+    :press => @press
+    :folder => @folder
+    :binder => @binder
+  }
+}
 
 fn is_name(text: Str) -> Bool {
   not text.is_blank() and text.char_list().all(c => not c.is_unsafe_to_print())

@@ -3,7 +3,7 @@ import unicode
 import ./costs
 import ./estimate { Estimate }
 import ./floor { Machine, Step }
-import ./job { Job, Money, Percent }
+import ./job { Job, Money, Percent, Stage }
 import ./outcome { Outcome, Tally }
 import ./stand_ins { MissedJam }
 import ./waste { Rates, StageLog, WasteLog }
@@ -98,12 +98,12 @@ fn cost_table(job: Job, estimated: Estimate, outcome: Outcome) -> Text {
 }
 
 fn waste_table(log: WasteLog) -> Text {
-  columns([
+  var rows: List<List<Text>> = [
     ["Waste", "Allowed", "Seen", "Forecast", "Sheets", "Spoiled", "Jams", "Lost in jams"],
-    waste_row("Printing", log.press),
-    waste_row("Folding", log.folder),
-    waste_row("Binding", log.binder),
-  ])
+  ]
+
+  for stage in Stage.all { rows.push(waste_row(stage.title, log.at(stage))) }
+  columns(rows)
 }
 
 fn waste_row(label: Str, log: StageLog) -> List<Text> {
@@ -122,13 +122,9 @@ fn waste_row(label: Str, log: StageLog) -> List<Text> {
 // Returns a line for each stage that had a jam, since the table's rates leave jams out.
 fn loss_lines(log: WasteLog) -> Text {
   var lines = ""
-  for (label, stage) in [
-    ("Printing", log.press),
-    ("Folding", log.folder),
-    ("Binding", log.binder),
-  ] {
-    if stage.loss_with_jams() is some(loss) {
-      lines.add("{label} lost {percent(loss)} with jams included.\n")
+  for stage in Stage.all {
+    if log.at(stage).loss_with_jams() is some(loss) {
+      lines.add("{stage.title} lost {percent(loss)} with jams included.\n")
     }
   }
 
@@ -166,29 +162,20 @@ pub fn event_lines(job: Job, event: Event) -> List<Text> {
 
 // Returns a line for each stage that's forecast above its allowance.
 fn forecast_lines(job: Job, rates: Rates) -> List<Text> {
-  stages = [
-    ("printing", rates.press, job.press.waste_percent),
-    ("folding", rates.folder, job.folder.waste_percent),
-    ("binding", rates.binder, job.binder.waste_percent),
-  ]
-
-  var lines = List<Text>()
-  for (stage, rate, allowed) in stages {
-    if rate > allowed {
-      lines.push("  forecasting {stage} waste at {percent(rate)} (allowed {percent(allowed)})")
-    }
-  }
-
-  lines
+  Stage.all.filter_map(stage => {
+    (rate, allowed) = (rates.at(stage), job.terms(stage).waste_percent)
+    if rate <= allowed { return none }
+    "  forecasting {stage.work} waste at {percent(rate)} (allowed {percent(allowed)})"
+  })
 }
 
 // Returns a warning for each stage that keeps some batches that lose more than `scrap_percent`.
 pub fn scrap_warnings(job: Job) -> List<Text> {
   scrap_percent = job.scrap_percent else return []
-  stages = [("printing", job.press), ("folding", job.folder), ("binding", job.binder)]
-  stages.filter_map(((stage, terms)) => {
-    if terms.waste_percent <= scrap_percent { return none }
-    "scrap_percent acts as {percent(terms.waste_percent)} for {stage}, its allowance"
+  Stage.all.filter_map(stage => {
+    allowed = job.terms(stage).waste_percent
+    if allowed <= scrap_percent { return none }
+    "scrap_percent acts as {percent(allowed)} for {stage.work}, its allowance"
   })
 }
 

@@ -1,8 +1,16 @@
 // Learns each stage's rate of waste from its counts.
-import ./job { Allowance, Job, Learning, Percent, whole }
+import ./job { Allowance, Job, Learning, Percent, Stage, whole }
 
 // The waste that's forecast at each stage, on the sheets that follow a setup.
 pub data Rates { press: Allowance, folder: Allowance, binder: Allowance }
+
+pub fn Rates.at(self, stage: Stage) -> Allowance {
+  match stage {
+    :press => @press
+    :folder => @folder
+    :binder => @binder
+  }
+}
 
 pub fn allowances(job: Job) -> Rates {
   Rates {
@@ -112,6 +120,14 @@ spec fn is_share(rate: Percent, spoiled: Int, sheets: Int) -> Bool {
 }
 
 pub data WasteLog { press: StageLog, folder: StageLog, binder: StageLog }
+
+pub fn WasteLog.at(self, stage: Stage) -> edit StageLog {
+  match stage {
+    :press => @press
+    :folder => @folder
+    :binder => @binder
+  }
+}
 
 // Whether a log goes by the job's own settings, and each stage's by its own allowance.
 pub spec fn WasteLog.is_for(self, job: Job) -> Bool {
