@@ -80,6 +80,13 @@ pub fn Job.terms(self, stage: Stage) -> read Terms {
   }
 }
 
+// Each section's position in the job, by its name.
+pub fn Job.section_positions(self) -> Map<Text, Int> {
+  var positions = Map<Text, Int>()
+  for at, section in @sections { positions[section.name] = at }
+  positions
+}
+
 fn is_name(text: Str) -> Bool {
   not text.is_blank() and text.char_list().all(c => not c.is_unsafe_to_print())
 }

@@ -9,6 +9,7 @@ import ./job { Job, Quantity }
 import ./machines { Machines }
 import ./report
 import ./stand_ins { Shop, StandIns }
+import ./warnings
 import ./worker { Event, Progress }
 
 // Estimates a booklet order, or runs it through stand-in presses, folders and a binder.
@@ -69,7 +70,7 @@ Narrator is Progress {
 fn print_estimate(job_file: cli.File) -> u8 {
   job = read_json<Job>(job_file)
   estimated = estimate_of(job)
-  warn(report.scrap_warnings(job))
+  warn(warnings.about_scrap(job))
   print(report.estimate_text(job, estimated))
   0
 }
@@ -85,7 +86,9 @@ fn run_job(job_file: cli.File, shop_file: cli.File, options: RunOptions) -> u8 {
 
   with Machines = machines, Progress = Narrator { job, is_quiet: options.quiet } {
     (outcome, received) = sockets.until_signal([:int, :term, :hup], time_to_stop, () => {
-      warn(report.scrap_warnings(job))
+      // A warning waits if standard error is full. In here, a signal that comes meanwhile stops the
+      // run and leads to a report, where outside it would end the program without one.
+      warn(warnings.about_scrap(job))
       worker.run(job, estimated)
     })
 
@@ -94,7 +97,7 @@ fn run_job(job_file: cli.File, shop_file: cli.File, options: RunOptions) -> u8 {
     match received {
       // Shells expect a program to end by the signal that it received.
       some(signal) => Signals.exit_with_signal(signal)
-      none => warn(machines.missed_jams(job, outcome).map(jam => report.jam_warning(jam)))
+      none => warn(warnings.about_jams(job, shop, outcome))
     }
 
     if outcome.ending is :filled { 0 } else { 1 }

@@ -5,7 +5,6 @@ import ./estimate { Estimate }
 import ./floor { Machine, Step }
 import ./job { Job, Money, Percent, Stage }
 import ./outcome { Outcome, Tally }
-import ./stand_ins { MissedJam }
 import ./waste { Rates, StageLog, WasteLog }
 import ./worker { Event }
 
@@ -169,25 +168,6 @@ fn forecast_lines(job: Job, rates: Rates) -> List<Text> {
   })
 }
 
-// Returns a warning for each stage that keeps some batches that lose more than `scrap_percent`.
-pub fn scrap_warnings(job: Job) -> List<Text> {
-  scrap_percent = job.scrap_percent else return []
-  Stage.all.filter_map(stage => {
-    allowed = job.terms(stage).waste_percent
-    if allowed <= scrap_percent { return none }
-    "scrap_percent acts as {percent(allowed)} for {stage.work}, its allowance"
-  })
-}
-
-pub fn jam_warning(jam: MissedJam) -> Text {
-  reason = match jam.miss {
-    :within_setup => "it ends within the setup sheets"
-    :never_reached => "the run never reached it"
-  }
-
-  "jam {jam.number} did nothing: {reason}"
-}
-
 fn machine_name(machine: Machine) -> Text { "{machine.stage.name} {machine.number}" }
 
 fn subject(job: Job, step: Step) -> Text {
@@ -204,7 +184,7 @@ fn heading(job: Job) -> Text {
 
 fn money(amount: Money) -> Text { amount.text().with_commas() }
 
-fn percent(rate: Percent) -> Text { "{rate}%" }
+pub fn percent(rate: Percent) -> Text { "{rate}%" }
 
 fn counted(count: Int, noun: Str) -> Text {
   "{count.with_commas()} {noun}{if count == 1 { "" } else { "s" }}"

@@ -6,7 +6,6 @@ import tasks
 import ./floor { Batch, Step }
 import ./job { Job, Name, Percent, Quantity, Stage, whole }
 import ./machines { Machines }
-import ./outcome { Outcome }
 import ./station { Feed }
 
 pub type Waste = Percent where 0 <= it <= 100
@@ -20,7 +19,9 @@ pub data Behavior {
   max_waste_percent: Waste,
 } where min_waste_percent <= max_waste_percent, "min_waste_percent is above max_waste_percent"
 
-// Spoils a stretch of sheets, from the `at`th that's fed into a stage.
+// A shop's jam spoils a stretch of sheets, from the `at`th that's fed into a stage. It's not what
+// waste.stet calls a jam, which is any badly spoiled batch, whatever the cause. One of these can
+// make several such batches, or be too small to make one.
 pub data Jam { stage: Stage, section: Name? = none, at: Quantity, spoils: Quantity }
   where (section is none) == (stage is :binder), "a jam names a section unless it's in the binder"
 
@@ -28,9 +29,8 @@ pub data Shop { press: Behavior, folder: Behavior, binder: Behavior, jams: List<
 
 pub Shop is Json
 
-// The positions from `start` up to but not including `end`, where the first sheet is at 0. It has
-// the number of its jam, which is that jam's place in the shop, from 1.
-data Stretch { number: Int, start: Int, end: Int }
+// The positions from `start` up to but not including `end`, where the first sheet is at 0.
+data Stretch { start: Int, end: Int }
 
 pub type StandIns {
   shop: Shop,
@@ -43,48 +43,23 @@ pub data UnknownSection { name: Text }
 
 // The machines run `speed` times as fast as real ones.
 pub fn StandIns.new(job: Job, shop: Shop, seed: Int, speed: Quantity) -> StandIns {
+  positions = job.section_positions()
   var jams = Map<Step, List<Stretch>>()
-  for place in List.filled_by(shop.jams.size, at => at).sorted_by(place => shop.jams[place].at) {
-    jam = shop.jams[place]
-    stretch = Stretch { number: place + 1, start: jam.at - 1, end: jam.at - 1 + jam.spoils }
-    jams.get_or_insert(jam.step(job), []).push(stretch)
+
+  // jammed_sheets needs them in this order, to find where they overlap in one pass.
+  for jam in shop.jams.sorted_by(jam => jam.at) {
+    stretch = Stretch { start: jam.at - 1, end: jam.at - 1 + jam.spoils }
+    jams.get_or_insert(jam.step(positions), []).push(stretch)
   }
 
   StandIns { shop, jams, seed, speed }
 }
 
-fn Jam.step(self, job: Job) -> Step {
+// The step whose sheets it spoils, given the job's `section_positions`.
+pub fn Jam.step(self, positions: Map<Text, Int>) -> Step {
   name = @section else return :bind
-  at = job.sections.find_where(section => section.name == name) else fail UnknownSection { name }
+  at = positions.get(name) else fail UnknownSection { name }
   if @stage is :press { :print(at) } else { :fold(at) }
-}
-
-pub type Miss = within_setup | never_reached
-pub data MissedJam { number: Int, miss: Miss }
-
-// The jams that were out of a run's reach, in the shop's order. One that fell within a later setup
-// did nothing either, but isn't found.
-pub fn StandIns.missed_jams(self, job: Job, outcome: Outcome) -> List<MissedJam> {
-  var missed = List<MissedJam>()
-  for step, stretches in @jams {
-    for stretch in stretches {
-      if stretch.end <= setup_sheets(job, step) {
-        missed.push(MissedJam { number: stretch.number, miss: :within_setup })
-      } else if stretch.start >= outcome.sheets_taken(step) {
-        missed.push(MissedJam { number: stretch.number, miss: :never_reached })
-      }
-    }
-  }
-
-  missed.sorted_by(jam => jam.number)
-}
-
-fn setup_sheets(job: Job, step: Step) -> Int {
-  match step {
-    :print(_) => job.press.setup_sheets
-    :fold(_) => job.folder.setup_sheets
-    :bind => job.binder.setup_sheets
-  }
 }
 
 pub StandIns is Machines {

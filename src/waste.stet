@@ -1,4 +1,8 @@
 // Learns each stage's rate of waste from its counts.
+//
+// A jam here is any batch that's so badly spoiled that nothing is learned from it. That goes by its
+// count alone. The worker never sees the `jams` of a shop file, which are in stand_ins.stet, and
+// are just one way to spoil a batch.
 import ./job { Allowance, Job, Learning, Percent, Stage, whole }
 
 // The waste that's forecast at each stage, on the sheets that follow a setup.
