@@ -1,6 +1,6 @@
 // The state of a whole order. It hands each free machine its next batch, and acts on each count.
 // It never waits, so its rules hold in whatever order the machines finish.
-part floor_learning, floor_progress, floor_scrap, floor_waking
+part floor_learning, floor_scrap, floor_stalls, floor_waking
 
 import ./estimate
 import ./job { Allowance, Job, Stage, Terms, whole }
@@ -98,6 +98,16 @@ pub type Floor {
 
   // The binder is set up once.
   claim @binder.setups == if @binder.machine is none { 0 } else { 1 }
+
+// Whether every station has just the good sheets that it had.
+spec fn has_same_good(before: Floor, after: Floor) -> Bool {
+  after.binder.good == before.binder.good
+    and after.sections.size == before.sections.size
+    and every at, section in after.sections {
+      section.press.good == before.sections[at].press.good
+        and section.folder.good == before.sections[at].folder.good
+    }
+}
 
 // Whether a section has the runs that it had, or has canceled one, or has one more that it needed.
 spec fn has_no_needless_run(

@@ -6,6 +6,15 @@ spec fn running_waste(terms: Terms, station: Station) -> Int {
   station.spoiled - station.setups * terms.setup_sheets
 }
 
+// The log of the stage that `step` is at, if the job learns.
+spec fn Floor.stage_log(self, step: Step) -> waste.StageLog? {
+  match step {
+    :print(_) => @waste_log?.press
+    :fold(_) => @waste_log?.folder
+    :bind => @waste_log?.binder
+  }
+}
+
 // Whether the batch that was running for `step` is now in its own stage's log, and in no other.
 spec fn is_learned(before: Floor, after: Floor, step: Step, spoiled: Int) -> Bool {
   was = before.waste_log else return after.waste_log is none

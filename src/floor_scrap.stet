@@ -46,20 +46,3 @@ spec fn is_thrown_out(before: Floor, after: Floor, step: Step) -> Bool {
   now = after.stage_log(step) else return false
   now.jams == was.jams + 1 and now.lost_in_jams - was.lost_in_jams == before.station(step)?.running
 }
-
-spec fn has_same_good(before: Floor, after: Floor) -> Bool {
-  after.binder.good == before.binder.good
-    and after.sections.size == before.sections.size
-    and every at, section in after.sections {
-      section.press.good == before.sections[at].press.good
-        and section.folder.good == before.sections[at].folder.good
-    }
-}
-
-spec fn Floor.stage_log(self, step: Step) -> waste.StageLog? {
-  match step {
-    :print(_) => @waste_log?.press
-    :fold(_) => @waste_log?.folder
-    :bind => @waste_log?.binder
-  }
-}
