@@ -1,6 +1,6 @@
 // The state of a whole order. It hands each free machine its next batch, and acts on each count.
 // It never waits, so its rules hold in whatever order the machines finish.
-part floor_learning, floor_scrap, floor_stalls, floor_waking
+part floor_batches, floor_learning, floor_scrap, floor_stalls, floor_waking
 
 import ./estimate
 import ./job { Allowance, Job, Stage, Terms, whole }
@@ -98,6 +98,15 @@ pub type Floor {
 
   // The binder is set up once.
   claim @binder.setups == if @binder.machine is none { 0 } else { 1 }
+
+// The station that `step` is at, or none if the job has no such section.
+spec fn Floor.station(self, step: Step) -> Station? {
+  match step {
+    :print(at) => @sections.get(at)?.press
+    :fold(at) => @sections.get(at)?.folder
+    :bind => @binder
+  }
+}
 
 // Whether every station has just the good sheets that it had.
 spec fn has_same_good(before: Floor, after: Floor) -> Bool {
@@ -234,108 +243,6 @@ pub fn Floor.is_over(self) -> Bool {
   }
 
   @binder.good >= @goal()
-}
-
-// Starts the machine's next batch, or returns none if there's nothing for it just now.
-pub fn Floor.start_batch(edit self, machine: Machine) -> Batch? {
-  require has_machine(@job, machine.stage, machine.number)
-  claim (result is not none) == (not old @is_over() and (old self).has_work_for(machine))
-  claim if result is some(batch) { @station(batch.step)?.running == batch.feed.sheets }
-  claim if result is some(batch) { 1 <= batch.feed.sheets <= @job.batch_size }
-
-  // At the moment that another press setup is paid for, the sheets that the section already has
-  // couldn't make the count with any luck.
-  claim if (old self).is_ready(old @goal()) {
-    every at, before in old @sections {
-      if @sections[at].press.setups > before.press.setups > 0 {
-        top_ups.without_waste(@job, before, old @binder, before.press.fed - before.ordered)
-          < old @goal()
-      }
-    }
-  }
-
-  if @is_over() { return none }
-  match machine.stage {
-    :press => @start_printing(machine.number)
-    :folder => @start_folding(machine.number)
-    :binder => @start_binding(machine.number)
-  }
-}
-
-// A machine stays with the section that it's set up for, and otherwise takes the first that's
-// ready.
-fn Floor.start_printing(edit self, press: Int) -> Batch? {
-  require has_machine(@job, :press, press)
-  claim (result is not none) == (old self).can_print(press)
-
-  held = @sections.find_where(section => section.press.machine == press)
-  for at in 0..@sections.size {
-    invariant identical(self, old self)
-
-    if (held is none or held == at) and @sections[at].start_printing(@job, press) is some(feed) {
-      return Batch { step: :print(at), feed }
-    }
-  }
-
-  none
-}
-
-fn Floor.start_folding(edit self, folder: Int) -> Batch? {
-  require has_machine(@job, :folder, folder)
-  claim (result is not none) == (old self).can_fold(folder)
-
-  held = @sections.find_where(section => section.folder.machine == folder)
-  for at in 0..@sections.size {
-    invariant identical(self, old self)
-
-    if (held is none or held == at) and @sections[at].start_folding(@job, folder) is some(feed) {
-      return Batch { step: :fold(at), feed }
-    }
-  }
-
-  none
-}
-
-fn Floor.start_binding(edit self, binder: Int) -> Batch? {
-  require has_machine(@job, :binder, binder)
-  claim (result is not none) == (old self).can_bind(binder)
-
-  sets = @unbound_sets()
-  limit = min(@job.batch_size, @job.booklets - @binder.good)
-  Batch { step: :bind, feed: try @binder.start(@job.binder, binder, sets, limit) }
-}
-
-// The whole sets of folded sheets that are waiting for the binder.
-fn Floor.unbound_sets(self) -> Int {
-  scarcest = @sections.min_by(section => section.folder.good) else panic("a job has a section")
-  scarcest.folder.good - @binder.fed
-}
-
-spec fn Floor.station(self, step: Step) -> Station? {
-  match step {
-    :print(at) => @sections.get(at)?.press
-    :fold(at) => @sections.get(at)?.folder
-    :bind => @binder
-  }
-}
-
-// Takes back the batch that was to follow an unfinished setup. Its sheets stay where they were: in
-// stock, flat or folded.
-pub fn Floor.put_back(edit self, step: Step) {
-  // The setup and its sheets still count, but the batch is neither fed nor spoiled.
-  claim (old self).station(step) is some(was)
-    and @station(step) is some(now)
-    and (now.setups, now.spoiled, now.good) == (was.setups, was.spoiled, was.good)
-    and now.fed == was.spoiled + was.good
-  claim every other: Step {
-    other == step or @station(other) == (old self).station(other)
-  }
-
-  match step {
-    :print(at) => @sections[at].put_back_printing()
-    :fold(at) => @sections[at].put_back_folding()
-    :bind => @binder.put_back()
-  }
 }
 
 // Whether the batch that was running for `step` is now counted, with just `spoiled` of it spoiled,

@@ -30,48 +30,6 @@ spec fn Floor.is_idle(self) -> Bool {
     and every section in @sections { section.press.running == 0 and section.folder.running == 0 }
 }
 
-// Whether a machine would be given a batch, if the run weren't over.
-spec fn Floor.has_work_for(self, machine: Machine) -> Bool {
-  match machine.stage {
-    :press => @can_print(machine.number)
-    :folder => @can_fold(machine.number)
-    :binder => @can_bind(machine.number)
-  }
-}
-
-spec fn Floor.can_print(self, press: Int) -> Bool {
-  match @sections.find_where(section => section.press.machine == press) {
-    some(held) => is_printable(@job, @sections[held], press)
-    none => any section in @sections { is_printable(@job, section, press) }
-  }
-}
-
-spec fn Floor.can_fold(self, folder: Int) -> Bool {
-  match @sections.find_where(section => section.folder.machine == folder) {
-    some(held) => is_foldable(@job, @sections[held], folder)
-    none => any section in @sections { is_foldable(@job, section, folder) }
-  }
-}
-
-spec fn Floor.can_bind(self, binder: Int) -> Bool {
-  every section in @sections {
-    can_start(@job.binder, @binder, binder, section.folder.good - @binder.fed)
-  }
-}
-
-spec fn is_printable(job: Job, section: Section, press: Int) -> Bool {
-  can_start(job.press, section.press, press, section.ordered - section.press.fed)
-}
-
-spec fn is_foldable(job: Job, section: Section, folder: Int) -> Bool {
-  can_start(job.folder, section.folder, folder, section.press.good - section.folder.fed)
-}
-
-spec fn can_start(terms: Terms, station: Station, machine: Int, waiting: Int) -> Bool {
-  if station.machine is none { return waiting > terms.setup_sheets }
-  station.machine == machine and station.running == 0 and waiting > 0
-}
-
 // If the run isn't over and nothing is running, one of the job's machines has work.
 pub proof fn never_stalls(floor: Floor) {
   require floor.is_ready(floor.goal()) and floor.is_idle() and not floor.is_over()
