@@ -1,0 +1,125 @@
+// Takes each machine's count of the sheets that it spoiled.
+part of floor
+
+// Whether the batch that was running for `step` is now counted, with just `spoiled` of it spoiled,
+// and no other sheet has become good.
+spec fn is_counted(before: Floor, after: Floor, step: Step, spoiled: Int) -> Bool {
+  before.station(step) is some(was)
+    and after.station(step) is some(now)
+    and now.spoiled == was.spoiled + spoiled
+    and now.good == was.good + was.running - spoiled
+    and every other: Step {
+      other == step or after.station(other)?.good == before.station(other)?.good
+    }
+}
+
+// Whether a count is within the allowance on its own batch, with no rounding up.
+spec fn Floor.is_allowed(self, step: Step, spoiled: Int) -> Bool {
+  match step {
+    :print(at) =>
+      @sections.get(at) is some(section) and is_within(@job.press, section.press, spoiled)
+    :fold(at) =>
+      @sections.get(at) is some(section) and is_within(@job.folder, section.folder, spoiled)
+    :bind => is_within(@job.binder, @binder, spoiled)
+  }
+}
+
+spec fn is_within(terms: Terms, station: Station, spoiled: Int) -> Bool {
+  spoiled * whole <= station.running * terms.waste_percent.units
+}
+
+// Takes the machine's count of the batch that's running for `step`, scraps the batch if need be,
+// and learns from it, but orders nothing.
+pub fn Floor.finish_batch(edit self, step: Step, spoiled: Int) {
+  claim is_counted(old self, self, step, (old self).loss(step, spoiled))
+  claim is_learned(old self, self, step, (old self).loss(step, spoiled))
+  claim if (old self).is_jam(step, spoiled) { @rates() == old @rates() }
+  claim if (old self).is_scrapped(step, spoiled) { is_thrown_out(old self, self, step) }
+  claim if (old self).has_kept_to_allowances() and (old self).is_allowed(step, spoiled) {
+    @has_kept_to_allowances()
+  }
+
+  claim if (old self).is_allowed(step, spoiled) and @rates() == old @rates() {
+    every at, section in @sections {
+      @forecast(section) >= (old self).forecast((old @sections)[at])
+    }
+  }
+
+  lost = spoiled + @sheets_to_scrap(step, spoiled)
+  if edit @waste_log is some(log) {
+    match step {
+      :print(at) => log.press.add(@sections[at].press.running, lost)
+      :fold(at) => log.folder.add(@sections[at].folder.running, lost)
+      :bind => log.binder.add(@binder.running, lost)
+    }
+  }
+
+  match step {
+    :print(at) => @sections[at].finish_printing(lost)
+    :fold(at) => @sections[at].finish_folding(lost)
+    :bind => @binder.finish(lost)
+  }
+
+  spec rates = old @rates()
+  spec was_allowed = (old self).is_allowed(step, spoiled)
+  prove if was_allowed { top_ups.has_kept_to(rates.binder, old @binder, @binder) }
+  prove every at, section in @sections {
+    if was_allowed {
+      top_ups.has_kept_to(rates.press, (old @sections)[at].press, section.press)
+    }
+  }
+
+  prove every at, section in @sections {
+    if was_allowed {
+      top_ups.has_kept_to(rates.folder, (old @sections)[at].folder, section.folder)
+    }
+  }
+
+  prove every at, section in @sections {
+    if was_allowed {
+      top_ups.forecast(@job, rates, section, @binder, 0) >= (old self).forecast((old @sections)[at])
+    }
+  } by {
+    top_ups.count_keeps_forecast(@job, rates, (old @sections)[at], old @binder, section, @binder)
+  }
+}
+
+// Takes a count, and returns the top-ups that it led to.
+pub fn Floor.record(edit self, step: Step, spoiled: Int) -> List<Reorder> {
+  claim is_counted(old self, self, step, (old self).loss(step, spoiled))
+  claim is_learned(old self, self, step, (old self).loss(step, spoiled))
+  claim if (old self).is_jam(step, spoiled) { @rates() == old @rates() }
+  claim if (old self).is_scrapped(step, spoiled) { is_thrown_out(old self, self, step) }
+
+  // While every batch is within its allowance, the rates stay as they are.
+  claim if (old self).has_kept_to_allowances() and (old self).is_allowed(step, spoiled) {
+    @has_kept_to_allowances() and @rates() == old @rates()
+  }
+
+  claim if (old self).is_ready(old @goal()) { @is_ready(@goal()) }
+
+  // Afterward there's nothing left to order, so the next count can only find a new shortage.
+  claim every section in @sections {
+    top_ups.is_settled(@job, @rates(), section, @binder, @goal())
+  }
+
+  // The top-ups that it reports are the ones that it ordered, and add a run just if they say so.
+  claim every at, section in @sections {
+    section.ordered == (old @sections)[at].ordered + sheets_for(result, at)
+      and section.runs() == (old @sections)[at].runs() + setups_for(result, at)
+  }
+
+  // After a count within its allowance, a section that had enough still has, and gets no top-up,
+  // unless the count moved a rate, as it may by bringing a wasteful stage to `after` sheets.
+  // One that awaits a rerun is left out, since any waste can lower the goal and so cancel that.
+  claim if (old self).is_allowed(step, spoiled) and @rates() == old @rates() {
+    every at, section in old @sections {
+      if (old self).forecast(section) >= @job.booklets and not section.awaits_rerun() {
+        @sections[at].ordered == section.ordered and @forecast(@sections[at]) >= @job.booklets
+      }
+    }
+  }
+
+  @finish_batch(step, spoiled)
+  @review()
+}
