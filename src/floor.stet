@@ -6,7 +6,7 @@ part floor_learning, floor_scrap, floor_stalls, floor_waking
 
 import ./estimate
 import ./job { Allowance, Job, Stage, Terms, whole }
-import ./section { Section }
+import ./section { Section, SectionStage }
 import ./station { Feed, Station }
 import ./top_ups { TopUp }
 import ./waste { Rates, WasteLog }

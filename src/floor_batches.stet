@@ -21,44 +21,27 @@ pub fn Floor.start_batch(edit self, machine: Machine) -> Batch? {
 
   if @is_over() { return none }
   match machine.stage {
-    :press => @start_printing(machine.number)
-    :folder => @start_folding(machine.number)
+    :press | :folder => @start_section(machine.stage, machine.number)
     :binder => @start_binding(machine.number)
   }
 }
 
-// A machine stays with the section that it's set up for, and otherwise takes the first that's
-// ready.
-fn Floor.start_printing(edit self, press: Int) -> Batch? {
-  require has_machine(@job, :press, press)
-  claim (result is not none) == (old self).can_print(press)
+fn Floor.start_section(edit self, stage: SectionStage, number: Int) -> Batch? {
+  require has_machine(@job, stage, number)
+  claim (result is not none) == (old self).has_work_for(Machine { stage, number })
 
-  held = @sections.find_where(section => section.press.machine == press)
-  for at in 0..@sections.size {
-    invariant identical(self, old self)
-
-    if (held is none or held == at) and @sections[at].start_printing(@job, press) is some(feed) {
-      return Batch { step: :print(at), feed }
-    }
-  }
-
-  none
+  at = try @section_for(stage, number)
+  feed = try @sections[at].start(@job, stage, number)
+  Batch { step: if stage is :press { :print(at) } else { :fold(at) }, feed }
 }
 
-fn Floor.start_folding(edit self, folder: Int) -> Batch? {
-  require has_machine(@job, :folder, folder)
-  claim (result is not none) == (old self).can_fold(folder)
-
-  held = @sections.find_where(section => section.folder.machine == folder)
-  for at in 0..@sections.size {
-    invariant identical(self, old self)
-
-    if (held is none or held == at) and @sections[at].start_folding(@job, folder) is some(feed) {
-      return Batch { step: :fold(at), feed }
-    }
-  }
-
-  none
+// A machine stays with the section that it's set up for, and otherwise takes the first that's
+// ready.
+fn Floor.section_for(self, stage: SectionStage, number: Int) -> Int? {
+  held = @sections.find_where(section => section.station(stage).machine == number)
+  held else @sections.find_where(section => {
+    section.station(stage).needs_setup() and section.has_batch(@job, stage)
+  })
 }
 
 fn Floor.start_binding(edit self, binder: Int) -> Batch? {

@@ -5,14 +5,8 @@ part of floor
 // Once these have asked for work, there's none left for any other machine until the next count.
 pub fn Floor.machines_needed(self) -> List<Machine> {
   var needed = List<Machine>()
-  @add_needed(edit needed, :press, @job.presses, section => {
-    (section.press.machine, section.press.has_batch(@job.press, section.unprinted()))
-  })
-
-  @add_needed(edit needed, :folder, @job.folders, section => {
-    (section.folder.machine, section.folder.has_batch(@job.folder, section.unfolded()))
-  })
-
+  @add_needed(edit needed, :press, @job.presses)
+  @add_needed(edit needed, :folder, @job.folders)
   if @binder.has_batch(@job.binder, @unbound_sets()) {
     needed.push(Machine { stage: :binder, number: 1 })
   }
@@ -21,18 +15,12 @@ pub fn Floor.machines_needed(self) -> List<Machine> {
 }
 
 // A section that has a batch needs the machine that's set up for it, or else a free one of the
-// stage's `count`. `status` gives that machine's number, and whether there's a batch.
-fn Floor.add_needed(
-  self,
-  edit needed: List<Machine>,
-  stage: Stage,
-  count: Int,
-  status: fn(Section) -> (Int?, Bool),
-) {
+// stage's `count`.
+fn Floor.add_needed(self, edit needed: List<Machine>, stage: SectionStage, count: Int) {
   var is_free = List.filled(min(count, @sections.size), true), unheld = 0
   for section in @sections {
-    (holder, has_batch) = status(section)
-    if holder is some(number) {
+    has_batch = section.has_batch(@job, stage)
+    if section.station(stage).machine is some(number) {
       is_free[number - 1] = false
       if has_batch { needed.push(Machine { stage, number }) }
     } else if has_batch {

@@ -1,6 +1,9 @@
 // Follows one section's sheets from the paper store until they're folded.
-import ./job { Job, Sheets }
+import ./job { Job, Sheets, Stage }
 import ./station { Feed, Station }
+
+// The stages that take one section at a time.
+pub type SectionStage = Stage where it is not :binder
 
 pub type Section {
   pub readonly stock: Sheets,
@@ -23,11 +26,19 @@ pub fn Section.new(stock: Sheets, starting_quantity: Int) -> Section {
   Section { stock, ordered: starting_quantity, press: Station.new(), folder: Station.new() }
 }
 
+pub fn Section.station(self, stage: SectionStage) -> edit Station {
+  if stage is :press { @press } else { @folder }
+}
+
 pub fn Section.spare_paper(self) -> Int { @stock - @ordered }
 
 pub fn Section.unprinted(self) -> Int { @ordered - @press.fed }
 
 pub fn Section.unfolded(self) -> Int { @press.good - @folder.fed }
+
+fn Section.waiting_for(self, stage: SectionStage) -> Int {
+  if stage is :press { @unprinted() } else { @unfolded() }
+}
 
 // Whether a run is on a press or waiting for one, so that more sheets need no further setup.
 pub fn Section.has_open_run(self) -> Bool { @press.machine is not none or @unprinted() > 0 }
@@ -54,12 +65,13 @@ pub fn Section.cancel_rerun(edit self) {
   @ordered = @press.fed
 }
 
-pub fn Section.start_printing(edit self, job: Job, press: Int) -> Feed? {
-  @press.start(job.press, press, @unprinted(), job.batch_size)
+// Whether a batch could start at the stage now, given a machine.
+pub fn Section.has_batch(self, job: Job, stage: SectionStage) -> Bool {
+  @station(stage).has_batch(job.terms(stage), @waiting_for(stage))
 }
 
-pub fn Section.start_folding(edit self, job: Job, folder: Int) -> Feed? {
-  @folder.start(job.folder, folder, @unfolded(), job.batch_size)
+pub fn Section.start(edit self, job: Job, stage: SectionStage, machine: Int) -> Feed? {
+  @station(stage).start(job.terms(stage), machine, @waiting_for(stage), job.batch_size)
 }
 
 pub fn Section.finish_printing(edit self, spoiled: Int) { @press.finish(spoiled) }

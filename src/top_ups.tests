@@ -5,7 +5,7 @@ import ./waste { allowances }
 // A leaflet's section after its first 500 sheets, on which 100 spoils are allowed.
 fn on_the_press(spoiled: Int, stock: Sheets = 5000) -> Section {
   var section = Section.new(stock, 1350)
-  _ = section.start_printing(leaflet(), 1)
+  _ = section.start(leaflet(), :press, 1)
   section.finish_printing(spoiled)
   section
 }
@@ -13,7 +13,7 @@ fn on_the_press(spoiled: Int, stock: Sheets = 5000) -> Section {
 // A leaflet's section whose run has left the press with this many good sheets. It needs 1,000.
 fn off_the_press(good: Int) -> Section {
   var section = Section.new(5000, 1350)
-  _ = section.start_printing(Job { ..leaflet(), batch_size: 2000 }, 1)
+  _ = section.start(Job { ..leaflet(), batch_size: 2000 }, :press, 1)
   section.finish_printing(1250 - good)
   section.release_machines()
   section
@@ -50,8 +50,8 @@ test "a shortage isn't ordered again as its top-up moves through the shop" {
   var section = off_the_press(920)
   expect apply(job, allowances(job), edit section, Station.new(), 900)?.sheets == 200
   expect decision(section) is none
-  _ = section.start_folding(job, 1)
-  _ = section.start_printing(job, 1)
+  _ = section.start(job, :folder, 1)
+  _ = section.start(job, :press, 1)
   expect decision(section) is none
   section.finish_printing(20)
   expect decision(section) is none
