@@ -15,6 +15,15 @@ pub data Machine { stage: Stage, number: Int }
 
 // A section is named by its position in the job.
 pub type Step = print(section: Int) | fold(section: Int) | bind
+
+fn Step.stage(self) -> Stage {
+  match self {
+    :print(_) => :press
+    :fold(_) => :folder
+    :bind => :binder
+  }
+}
+
 pub data Batch { step: Step, feed: Feed }
 pub data Reorder { section: Int, top_up: TopUp }
 
@@ -101,7 +110,16 @@ pub type Floor {
   // The binder is set up once.
   claim @binder.setups == if @binder.machine is none { 0 } else { 1 }
 
-// The station that `step` is at, or none if the job has no such section.
+fn Floor.station_for(self, step: Step) -> read Station {
+  match step {
+    :print(at) => @sections[at].press
+    :fold(at) => @sections[at].folder
+    :bind => @binder
+  }
+}
+
+// The claims find a step's station by this, so that they don't share a slip in `station_for`. It's
+// none if the job has no such section.
 spec fn Floor.station(self, step: Step) -> Station? {
   match step {
     :print(at) => @sections.get(at)?.press

@@ -38,9 +38,9 @@ fn Floor.start_section(edit self, stage: SectionStage, number: Int) -> Batch? {
 // A machine stays with the section that it's set up for, and otherwise takes the first that's
 // ready.
 fn Floor.section_for(self, stage: SectionStage, number: Int) -> Int? {
-  held = @sections.find_where(section => section.station(stage).machine == number)
+  held = @sections.find_where(section => section.machine_at(stage) == number)
   held else @sections.find_where(section => {
-    section.station(stage).needs_setup() and section.has_batch(@job, stage)
+    section.machine_at(stage) is none and section.has_batch(@job, stage)
   })
 }
 
@@ -72,8 +72,7 @@ pub fn Floor.put_back(edit self, step: Step) {
   }
 
   match step {
-    :print(at) => @sections[at].put_back_printing()
-    :fold(at) => @sections[at].put_back_folding()
+    :print(at) | :fold(at) => @sections[at].put_back(step.stage())
     :bind => @binder.put_back()
   }
 }

@@ -45,18 +45,11 @@ pub fn Floor.finish_batch(edit self, step: Step, spoiled: Int) {
     }
   }
 
+  sheets = @station_for(step).running
   lost = spoiled + @sheets_to_scrap(step, spoiled)
-  if edit @waste_log is some(log) {
-    match step {
-      :print(at) => log.press.add(@sections[at].press.running, lost)
-      :fold(at) => log.folder.add(@sections[at].folder.running, lost)
-      :bind => log.binder.add(@binder.running, lost)
-    }
-  }
-
+  if edit @waste_log is some(log) { log.at(step.stage()).add(sheets, lost) }
   match step {
-    :print(at) => @sections[at].finish_printing(lost)
-    :fold(at) => @sections[at].finish_folding(lost)
+    :print(at) | :fold(at) => @sections[at].finish(step.stage(), lost)
     :bind => @binder.finish(lost)
   }
 

@@ -6,11 +6,7 @@ pub fn Floor.sheets_to_scrap(self, step: Step, spoiled: Int) -> Int {
   claim spoiled + result == @loss(step, spoiled)
   claim if @job.scrap_percent is none or @is_allowed(step, spoiled) { result == 0 }
 
-  match step {
-    :print(at) => scrap_in(@job, @job.press, @sections[at].press.running, spoiled)
-    :fold(at) => scrap_in(@job, @job.folder, @sections[at].folder.running, spoiled)
-    :bind => scrap_in(@job, @job.binder, @binder.running, spoiled)
-  }
+  scrap_in(@job, @job.terms(step.stage()), @station_for(step).running, spoiled)
 }
 
 fn scrap_in(job: Job, terms: Terms, sheets: Int, spoiled: Int) -> Int {

@@ -20,7 +20,7 @@ fn Floor.add_needed(self, edit needed: List<Machine>, stage: SectionStage, count
   var is_free = List.filled(min(count, @sections.size), true), unheld = 0
   for section in @sections {
     has_batch = section.has_batch(@job, stage)
-    if section.station(stage).machine is some(number) {
+    if section.machine_at(stage) is some(number) {
       is_free[number - 1] = false
       if has_batch { needed.push(Machine { stage, number }) }
     } else if has_batch {

@@ -26,9 +26,12 @@ pub fn Section.new(stock: Sheets, starting_quantity: Int) -> Section {
   Section { stock, ordered: starting_quantity, press: Station.new(), folder: Station.new() }
 }
 
-pub fn Section.station(self, stage: SectionStage) -> edit Station {
+fn Section.station(self, stage: SectionStage) -> edit Station {
   if stage is :press { @press } else { @folder }
 }
+
+// The number of the machine that's set up for this section at the stage.
+pub fn Section.machine_at(self, stage: SectionStage) -> Int? { @station(stage).machine }
 
 pub fn Section.spare_paper(self) -> Int { @stock - @ordered }
 
@@ -74,13 +77,11 @@ pub fn Section.start(edit self, job: Job, stage: SectionStage, machine: Int) -> 
   @station(stage).start(job.terms(stage), machine, @waiting_for(stage), job.batch_size)
 }
 
-pub fn Section.finish_printing(edit self, spoiled: Int) { @press.finish(spoiled) }
+pub fn Section.finish(edit self, stage: SectionStage, spoiled: Int) {
+  @station(stage).finish(spoiled)
+}
 
-pub fn Section.finish_folding(edit self, spoiled: Int) { @folder.finish(spoiled) }
-
-pub fn Section.put_back_printing(edit self) { @press.put_back() }
-
-pub fn Section.put_back_folding(edit self) { @folder.put_back() }
+pub fn Section.put_back(edit self, stage: SectionStage) { @station(stage).put_back() }
 
 // Frees the machines that have nothing more coming. A folder waits for a press that's behind it,
 // since coming back to the section would cost a setup.

@@ -6,7 +6,7 @@ import ./waste { allowances }
 fn on_the_press(spoiled: Int, stock: Sheets = 5000) -> Section {
   var section = Section.new(stock, 1350)
   _ = section.start(leaflet(), :press, 1)
-  section.finish_printing(spoiled)
+  section.finish(:press, spoiled)
   section
 }
 
@@ -14,7 +14,7 @@ fn on_the_press(spoiled: Int, stock: Sheets = 5000) -> Section {
 fn off_the_press(good: Int) -> Section {
   var section = Section.new(5000, 1350)
   _ = section.start(Job { ..leaflet(), batch_size: 2000 }, :press, 1)
-  section.finish_printing(1250 - good)
+  section.finish(:press, 1250 - good)
   section.release_machines()
   section
 }
@@ -53,7 +53,7 @@ test "a shortage isn't ordered again as its top-up moves through the shop" {
   _ = section.start(job, :folder, 1)
   _ = section.start(job, :press, 1)
   expect decision(section) is none
-  section.finish_printing(20)
+  section.finish(:press, 20)
   expect decision(section) is none
 }
 
