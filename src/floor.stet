@@ -27,6 +27,10 @@ fn Step.stage(self) -> Stage {
 pub data Batch { step: Step, feed: Feed }
 pub data Reorder { section: Int, top_up: TopUp }
 
+// What a count led to. `scrapped` leaves out the sheets that the machine spoiled. The rates come
+// with the top-ups that they sized, since the next count may change them.
+pub data Actions { scrapped: Int, rates: Rates, reorders: List<Reorder> }
+
 pub type Floor {
   pub readonly job: Job,
   pub readonly sections: List<Section>,
@@ -62,20 +66,20 @@ pub type Floor {
   }
 
   // Only a count can make a section look short. Moving its sheets into a machine can't.
-  claim every method except [finish_batch, record, review] {
+  claim every method except [take_count, record, review] {
     every at, section in @sections {
       @forecast(section) == (old self).forecast((old @sections)[at])
     }
   }
 
   // Only its own count can make a sheet good, so one that's scrapped never comes back.
-  claim every method except [finish_batch, record] { has_same_good(old self, self) }
+  claim every method except [take_count, record] { has_same_good(old self, self) }
 
   // A machine goes home when it sees that the run is over, so that's never taken back.
   claim every method { @goal() <= old @goal() and @binder.good >= old @binder.good }
 
   // Starting a batch leaves nothing new to order, and can't lead to a stall.
-  claim every method except [finish_batch, record, review] {
+  claim every method except [take_count, record, review] {
     @goal() == old @goal() and if (old self).is_ready(@goal()) { @is_ready(@goal()) }
   }
 
@@ -89,7 +93,7 @@ pub type Floor {
 
   // A job that learns does so by its own terms, and from nothing but counts.
   claim if @waste_log is some(log) { log.is_for(@job) } else { @job.learning is none }
-  claim every method except [finish_batch, record] { @waste_log == old @waste_log }
+  claim every method except [take_count, record] { @waste_log == old @waste_log }
 
   // Each sheet that a stage spoiled is in its log or went on a setup.
   claim if @waste_log is some(log) {

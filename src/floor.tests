@@ -52,7 +52,7 @@ fn play(job: Job, seed: Int, spoils: fn(Batch) -> Int) -> Played {
     spoiled = spoils(batch)
     lost = plain_loss(job, batch, spoiled)
     counts.push(Count { step: batch.step, sheets: batch.feed.sheets, spoiled: lost })
-    reorders.append(floor.record(batch.step, spoiled))
+    reorders.append(floor.record(batch.step, spoiled).reorders)
   }
 
   expect_plain_rates(floor, counts)
@@ -144,7 +144,7 @@ test "no section is run again for booklets that another has no paper for" (seed:
 // Runs a machine's next batch to its end, and returns the top-ups that its count led to.
 fn Floor.run_batch(edit self, stage: Stage, spoiled: Int) -> List<Reorder> {
   batch = @start_batch(Machine { stage, number: 1 }) else panic("the machine has no work")
-  @record(batch.step, spoiled)
+  @record(batch.step, spoiled).reorders
 }
 
 test "a rerun that's waiting for the press isn't set up once it can't add a booklet" {
@@ -160,7 +160,7 @@ test "a rerun that's waiting for the press isn't set up once it can't add a book
 
   // The text has no more paper, and is left with enough for this many.
   possible = each(500, 870, 871)
-  reorders = floor.record(:print(1), 250 + 900 - possible)
+  reorders = floor.record(:print(1), 250 + 900 - possible).reorders
   expect (floor.start_batch(press) is not none) == (possible > 870)
   expect reorders == if possible > 870 { [] } else { [reorder(0, :cancel_setup, 138)] }
 

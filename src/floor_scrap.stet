@@ -2,7 +2,7 @@
 part of floor
 
 // How many more sheets go, if the batch that's running for `step` has `spoiled` of them spoiled.
-pub fn Floor.sheets_to_scrap(self, step: Step, spoiled: Int) -> Int {
+fn Floor.sheets_to_scrap(self, step: Step, spoiled: Int) -> Int {
   claim spoiled + result == @loss(step, spoiled)
   claim if @job.scrap_percent is none or @is_allowed(step, spoiled) { result == 0 }
 

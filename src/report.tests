@@ -1,13 +1,12 @@
 import tasks
 import ./costs { Usage, Work }
-import ./floor { Batch, Reorder }
+import ./floor { Actions, Batch, Reorder }
 import ./job { Terms }
 import ./machines { Machines }
 import ./samples { SmallJob, SmallLearning, leaflet, wasting }
 import ./stand_ins { Shop, StandIns }
 import ./station { Feed }
 import ./top_ups { TopUp }
-import ./worker { Actions }
 
 // Runs a job in a shop that spoils up to 60%, and stops it if it's still going after `minutes`.
 // Returns its outcome and its report.

@@ -1,17 +1,12 @@
 // Runs an order, with a task for each machine. The tasks share one Floor.
 import tasks
 import ./estimate { Estimate }
-import ./floor { Batch, Floor, Machine, Reorder, Step }
+import ./floor { Actions, Batch, Floor, Machine, Step }
 import ./job { Job, Stage }
 import ./machines { Machines }
 import ./outcome { Outcome }
-import ./waste { Rates }
 
 pub type Event = set_up(Machine, Step) | acted_on(Machine, Batch, spoiled: Int, Actions)
-
-// What a count led to. `scrapped` leaves out the sheets that the machine spoiled. The rates come
-// with the top-ups that they sized, since the next count may change them.
-pub data Actions { scrapped: Int, rates: Rates, reorders: List<Reorder> }
 
 // Hears of the events that cost money, as they happen.
 pub port Progress {
@@ -29,7 +24,7 @@ fn wake(crew: [Machine]) {
   for machine in crew { key_for(machine).wake_all() }
 }
 
-shared port Dispatch = Dispatcher { assign, put_back, record, finish_batch, outcome }
+shared port Dispatch = Dispatcher { assign, put_back, record, outcome }
 
 type Dispatcher { floor: Floor }
 type Assignment = run(Batch) | go_home
@@ -46,17 +41,11 @@ fn Dispatcher.assign(edit self, machine: Machine) -> Assignment? {
 
 fn Dispatcher.put_back(edit self, step: Step) { @floor.put_back(step) }
 
-fn Dispatcher.record(edit self, step: Step, spoiled: Int) -> Actions {
-  scrapped = @floor.sheets_to_scrap(step, spoiled)
-  reorders = @floor.record(step, spoiled)
-  wake(@floor.machines_needed())
-  Actions { scrapped, rates: @floor.rates(), reorders }
-}
-
-fn Dispatcher.finish_batch(edit self, step: Step, spoiled: Int) -> Actions {
-  scrapped = @floor.sheets_to_scrap(step, spoiled)
-  @floor.finish_batch(step, spoiled)
-  Actions { scrapped, rates: @floor.rates(), reorders: [] }
+// A run that's stopping still takes the count, but orders nothing and calls no machine to work.
+fn Dispatcher.record(edit self, step: Step, spoiled: Int, is_stopping: Bool) -> Actions {
+  actions = @floor.record(step, spoiled, is_stopping)
+  if not is_stopping { wake(@floor.machines_needed()) }
+  actions
 }
 
 fn Dispatcher.outcome(self, was_stopped: Bool) -> Outcome { outcome.of(@floor, was_stopped) }
@@ -71,8 +60,9 @@ pub fn run(job: Job, estimated: Estimate) -> Outcome {
   }
 }
 
-// Sheets that nobody has counted can't be trusted to be good.
-spec fn loss(batch: Batch, answer: Machines.run) -> Int {
+// The count that a machine's answer stands for. Sheets that nobody has counted can't be trusted to
+// be good.
+spec fn count_from(batch: Batch, answer: Machines.run) -> Int {
   if answer is :counted(spoiled) { spoiled } else { batch.feed.sheets }
 }
 
@@ -91,21 +81,13 @@ fn operate(machine: Machine) {
   }
 
   // Each batch that's run is counted once, with what its machine answered.
-  claim before Dispatch.record(step, spoiled) {
+  claim before Dispatch.record(step, spoiled, _) {
     last Machines.run(batch) returned answer
       and step == batch.step
-      and spoiled == loss(batch, answer)
+      and spoiled == count_from(batch, answer)
   }
 
-  claim before Dispatch.finish_batch(step, spoiled) {
-    last Machines.run(batch) returned answer
-      and step == batch.step
-      and spoiled == loss(batch, answer)
-  }
-
-  claim if succeeds {
-    Machines.run.calls.size == Dispatch.record.calls.size + Dispatch.finish_batch.calls.size
-  }
+  claim if succeeds { Machines.run.calls.size == Dispatch.record.calls.size }
 
   while key_for(machine).wait_for_item(() => Dispatch.assign(machine)) is :ok(:run(batch)) {
     if batch.feed.begins_with_setup {
@@ -122,12 +104,7 @@ fn operate(machine: Machine) {
     }
 
     is_stopping = tasks.is_canceled()
-    actions = if is_stopping {
-      Dispatch.finish_batch(batch.step, spoiled)
-    } else {
-      Dispatch.record(batch.step, spoiled)
-    }
-
+    actions = Dispatch.record(batch.step, spoiled, is_stopping)
     if actions.scrapped > 0 or not actions.reorders.is_empty() {
       Progress.note(:acted_on(machine, batch, spoiled, actions))
     }
