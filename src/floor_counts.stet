@@ -75,6 +75,9 @@ fn Floor.take_count(edit self, step: Step, spoiled: Int) -> Int {
     :bind => @binder.finish(lost)
   }
 
+  // These steps prove the last claim, that a count within its allowance lowers no forecast. That's
+  // too much arithmetic for the prover to find alone. So the first three show that the binder and
+  // each section's press and folder kept to their rates, as the lemma in the fourth requires.
   spec rates = old @rates()
   spec was_allowed = (old self).is_allowed(step, spoiled)
   prove if was_allowed { top_ups.has_kept_to(rates.binder, old @binder, @binder) }

@@ -31,6 +31,9 @@ fn Floor.review(edit self) -> List<Reorder> {
   for at in 0..@sections.size {
     invariant @job == old @job and @binder == old @binder and @sections.size == old @sections.size
     invariant @waste_log == old @waste_log
+
+    // Floor's claims tie the waste log to these four totals. The log stays as it is while the loop
+    // replaces each section, so they have to as well. Without them the proof takes a long search.
     invariant @sections.sum(section => running_waste(@job.press, section.press))
       == (old @sections).sum(section => running_waste(@job.press, section.press))
     invariant @sections.sum(section => running_waste(@job.folder, section.folder))
@@ -39,6 +42,8 @@ fn Floor.review(edit self) -> List<Reorder> {
       == (old @sections).sum(section => section.press.good)
     invariant @sections.sum(section => section.folder.good)
       == (old @sections).sum(section => section.folder.good)
+
+    // The sections ahead are untouched, and each one behind has had just its own review.
     invariant every later in at..@sections.size { @sections[later] == (old @sections)[later] }
     invariant every reorder in reorders { reorder.section < at }
     invariant every done in 0..at {
