@@ -1,41 +1,163 @@
 # printrun
 
-Drives a booklet order through printing, folding and binding. It works out starting quantities
-backward from the booklets ordered, and sends the sections through stand-in presses and folders in
-parallel. As counts arrive, it extends a run that's still on the press, or pays for another setup.
-Then it reports finished copies, leftovers and cost against the estimate.
+printrun shows a print estimator how an order for booklets could turn out, and what the waste would
+cost.
 
-## Running it
+A booklet is made of *sections*, and one sheet makes one copy of a section. Each section is printed
+and folded, and then a *set* of one sheet from each is bound. Every stage spoils some sheets while a
+machine is set up, and some more as it runs. The estimator allows for that, but real waste varies.
 
-`stet build` writes the program to tmp/main.
+printrun works backward from the booklets ordered to the sheets that each section starts with. It
+then sends the sections through stand-in presses and folders in parallel, and on to a binder. After
+each batch, a machine gives a *count* of the sheets that it spoiled. If a section looks like falling
+short, printrun orders a *top-up* of more sheets. At the end it reports the finished booklets, the
+leftovers and the cost against the estimate.
+
+## Running a job
+
+A run takes two files. The *job* has the order, the allowances and the prices, and the *shop* says
+what really happens in the machines. These commands build the program, and run an order for 5,000
+catalogues on a day with two jams. The run takes about three seconds.
+
+    stet build
+    tmp/main run examples/catalogue.json examples/bad-day.json --seed 7
+
+The progress goes to standard error as it happens:
+
+    press 1 sets up for cover
+    press 2 sets up for pages 1-16
+    folder 1 sets up for cover
+    folder 2 sets up for pages 1-16
+    press 2 spoiled 12 of 250 (pages 1-16)
+      extending the run of pages 1-16 by 33 sheets
+    press 1 spoiled 181 of 250 (cover)
+      extending the run of cover by 208 sheets
+    press 2 sets up for pages 17-32
+    press 2 spoiled 12 of 250 (pages 17-32)
+      extending the run of pages 17-32 by 35 sheets
+    folder 2 spoiled 199 of 250 (pages 1-16)
+      paying for another setup to print 335 sheets of pages 1-16
+    press 1 sets up for pages 1-16
+    folder 1 sets up for pages 17-32
+    binder 1 sets up for booklets
+
+A count is shown only if it led to something. Here the cover jammed while it was still on the press,
+so its run was extended. That costs little, so it's done as soon as the forecast falls short. Pages
+1-16 jammed in a folder after they had left the press, so they needed a *rerun*, with another setup.
+That's paid for only once the sheets in progress couldn't make enough booklets with any luck.
+
+The report then goes to standard output:
+
+    Spring catalogue: 5,000 booklets of 3 sections
+    Finished 5,000 booklets.
+
+                    Sheets  Sheets           Spoiled  Spoiled  Spoiled  Left    Left
+    Section      estimated    used   Bound  printing  folding  binding  flat  folded
+    cover            5,560   5,768   5,000       498      128       83     0      59
+    pages 1-16       5,560   5,928   5,000       463      350       83     0      32
+    pages 17-32      5,560   5,595   5,000       305      129       83     0      78
+    Total           16,680  17,291  15,000     1,266      607      249     0     169
+
+    Cost           Estimate    Actual  Difference
+    Paper          1,473.40  1,527.71      +54.31
+    Press setups     255.00    340.00      +85.00
+    Printing         300.24    311.24      +11.00
+    Folder setups     75.00     75.00        0.00
+    Folding          118.06    120.19       +2.13
+    Binder setup      45.00     45.00        0.00
+    Binding          163.26    162.66       -0.60
+    Total          2,429.96  2,581.80     +151.84
+
+### Reading the report
+
+The second line says whether the order was filled. If it wasn't, it gives the shortfall, and says
+whether the paper ran out or the run was stopped.
+
+The first table shows where each section's sheets went. Sheets estimated is the starting quantity,
+and Sheets used is what went into a press. The columns after that add up to Sheets used. The Spoiled
+columns include setup sheets, and a set that's spoiled in binding spoils one sheet of every section.
+Left flat is the sheets that were printed and never folded, and Left folded is those that were
+folded and never bound.
+
+The second table prices the estimate and the run in the same way, so a plus in Difference is an
+overrun. This run cost 151.84 more than its estimate. The rerun's setup was 85.00 of that, and most
+of the rest was paper.
+
+### Which figures can differ between runs
+
+The heading, Sheets estimated and the Estimate column depend only on the job. The rest depends on
+the waste, which the seed picks. But the machines really do race, and the order of their counts can
+change the batches and the top-ups. So even with one seed, the progress lines, the sheets used,
+spoiled and left, and the actual costs can differ. So can the waste table of a job that learns and,
+if paper is tight, the booklets finished. That's most likely at high speeds or on a busy computer.
+The example above normally repeats exactly.
+
+### Options, stops and exit codes
+
+To see just the starting quantities and the expected cost, use `estimate`:
 
     tmp/main estimate examples/catalogue.json
-    tmp/main run examples/catalogue.json examples/good-day.json
-    tmp/main run examples/catalogue.json examples/bad-day.json --seed 7 --speed 20000
 
-The report goes to standard output. Setups, scrapped batches and top-ups go to standard error as
-they happen, unless you pass `--quiet`:
+The `run` command has three options:
 
-    press 1 spoiled 182 of 250 (cover)
-      extending the run of cover by 185 sheets
-    folder 2 spoiled 191 of 250 (pages 1-16)
-      paying for another setup to print 352 sheets of pages 1-16
-
-The machines run an hour's work in a second, or `--speed` times as fast as real ones. `--seed` picks
-the waste. The machines really do race, so two runs with one seed can still differ, most of all at
-high speeds.
+- `--seed N` picks the waste, and is 1 by default.
+- `--speed N` runs the machines N times as fast as real ones. By default they do an hour's work in a
+  second.
+- `--quiet` leaves out the progress.
 
 Ctrl-C, SIGTERM or a hangup stops a run, which still reports. A batch that has begun is written off.
 A setup that has begun is billed, and spoils its `setup_sheets`. But until it ends, its batch hasn't
 begun, and those sheets stay in stock, flat or folded.
 
+**A second Ctrl-C, while a stop is still under way, ends the program at once, and the report can be
+lost.**
+
 The exit code is 0 if the order was filled, 1 if the paper ran out, 2 for bad input, and 3 if the
 report couldn't be written. A run that's stopped ends by its signal, once it has reported. Warnings
 go to standard error, even with `--quiet`, and change neither the report nor the exit code.
 
+## The files
+
+Both files are JSON, and examples/ has some of each. A **job** is what the estimator knows:
+
+| Field | Meaning |
+|-|-|
+| `title`, `booklets` | These name the order, and say how many booklets it's for. |
+| `sections` | Each has a `name`, its `stock` of paper in sheets, and a price, `paper_per_thousand`. |
+| `press`, `folder`, `binder` | Each has the `setup_sheets` that a setup spoils, the `waste_percent` allowed after that, a `setup_cost`, and a `cost_per_thousand` fed in. The binder counts in sets. |
+| `presses`, `folders` | These say how many there are (1 by default). There's one binder. |
+| `batch_size` | This is the most sheets between two counts (250 by default). |
+| `cushion` | A top-up aims for this many booklets over the order (0 by default). A few dozen make for fewer top-ups. |
+| `learning` | If it's given, a stage's waste is believed `after` so many sheets outside jams (1 to 100,000,000, and 1,000 by default). `jam_percent` is from 0 to 99 (20 by default). |
+| `scrap_percent` | If it's given, a batch that loses more than both this and its stage's allowance is scrapped. It's from 0 to 99. |
+
+A job is refused if a section's stock is below its starting quantity. After that, the stock is the
+only limit on top-ups. **A rerun is paid for however little it can add, even a single booklet.**
+
+A **shop** is what really happens, which a run finds out only from the counts:
+
+| Field | Meaning |
+|-|-|
+| `press`, `folder`, `binder` | Each has `setup_minutes` and `sheets_per_hour`, and draws a rate for each batch from `min_waste_percent` to `max_waste_percent`. |
+| `jams` | These are optional. Each `spoils` that many sheets in a row at a `stage`, from sheet number `at`, counting setup sheets. It names a `section` unless it's in the binder. A sheet that's in several jams is spoiled once. |
+
+A batch's loss is rounded up or down by chance to whole sheets, so it can be outside the range by
+less than a sheet: at 3%, a stand-in spoils 7 or 8 of 250. Eight is over a 3% allowance, so a shop
+whose rates equal the job's allowances will often need a top-up.
+
+A jam that was out of reach gets a warning after the report, unless the run was stopped. Jams are
+numbered by their place in the shop, from 1:
+
+    printrun: warning: jam 1 did nothing: it ends within the setup sheets
+    printrun: warning: jam 2 did nothing: the run never reached it
+
+The first is for a jam whose last sheet is at most its stage's `setup_sheets`. Otherwise the second
+is for one that starts after the last sheet that its stage took of that section, or the binder's
+last set. **A jam that falls within a later setup does nothing either, but gets no warning.**
+
 ## Learning from waste
 
-The worker forecasts at the job's allowances, unless the job has `"learning": {}`. Then, once a
+A run forecasts waste at the job's allowances, unless the job has `"learning": {}`. Then, once a
 stage has counted 1,000 sheets, it's forecast at the waste that it has shown, if that's above its
 allowance. Here the catalogue is allowed 2% for folding, but the folders spoil about 6%:
 
@@ -43,7 +165,7 @@ allowance. Here the catalogue is allowed 2% for folding, but the folders spoil a
     tmp/main run examples/catalogue-learning.json examples/worn-folder.json
 
 The first run pays for three more press setups, and costs about 370 over its estimate of 2,430. The
-second extends every run in time, and costs about 90 over:
+second extends every run in time, and costs about 90 over. Its progress includes these lines:
 
     folder 1 spoiled 14 of 250 (cover)
       forecasting folding waste at 6.32% (allowed 2.00%)
@@ -58,13 +180,16 @@ Its report ends by showing the estimator what to allow next time:
     Folding     2.00%  5.98%     5.98%  16,548      989     0             0
     Binding     1.50%  0.62%     1.50%   5,031       31     0             0
 
-Seen is Spoiled over Sheets, rounded up, or `-` if Sheets is 0. Those leave out setup sheets and
-jams, and the binder counts sets. Forecast is the rate after the last count. A jam is a batch that
-loses more than both `jam_percent` and its stage's allowance. Its loss is made up, but nothing is
-learned from it.
+Sheets and Spoiled cover all a stage's machines and sections, but leave out setup sheets and jams.
+The binder counts sets. Seen is Spoiled over Sheets, rounded up, or `-` if Sheets is 0. Forecast is
+the rate after the last count.
+
+In this table, a jam is any batch that loses more than both `jam_percent` and its stage's allowance,
+whether or not one of the shop's `jams` caused it. Its loss is made up, but nothing is learned from
+it.
 
 So Seen can be far too low an allowance for a stage that often jams or scraps. Each stage that had a
-jam gets a line below the table:
+jam gets a line like this below the table:
 
     Folding lost 22.54% with jams included.
 
@@ -98,47 +223,11 @@ The estimate allows nothing for scrap, so set `scrap_percent` well above ordinar
 that's always over it has every batch scrapped until the paper runs out, and in a very small batch
 one spoiled sheet is enough.
 
-## The files
+## What's proved, and what's only tested
 
-Both are JSON, as in examples/. A **job** is what the estimator knows:
-
-| Field | Meaning |
-|-|-|
-| `title`, `booklets` | The order. |
-| `sections` | Each has a `name`, its `stock` of paper in sheets, and a price, `paper_per_thousand`. One sheet makes one copy of a section. |
-| `press`, `folder`, `binder` | Each has the `setup_sheets` that a setup spoils, the `waste_percent` allowed after that, a `setup_cost`, and a `cost_per_thousand` fed in. The binder counts in sets, which have one sheet of each section. |
-| `presses`, `folders` | How many there are (1 by default). There's one binder. |
-| `batch_size` | The most sheets between two counts (250 by default). |
-| `cushion` | How many booklets over the order a top-up aims for (0 by default). A few dozen make for fewer top-ups. |
-| `learning` | Optional. A stage's waste is believed `after` so many sheets outside jams (1 to 100,000,000, and 1,000 by default). `jam_percent` is from 0 to 99 (20 by default). |
-| `scrap_percent` | Optional, from 0 to 99. A batch that loses more than both this and its stage's allowance is scrapped. |
-
-A **shop** is what really happens, which the worker learns only from the counts:
-
-| Field | Meaning |
-|-|-|
-| `press`, `folder`, `binder` | Each has `setup_minutes` and `sheets_per_hour`, and draws a rate for each batch from `min_waste_percent` to `max_waste_percent`. |
-| `jams` | Optional. Each `spoils` that many sheets in a row at a `stage`, from sheet number `at`, counting setup sheets. It names a `section` unless it's in the binder. |
-
-A batch's loss is rounded up or down by chance to whole sheets, so it can be outside the range by
-less than a sheet: at 3%, a stand-in spoils 7 or 8 of 250. Eight is over a 3% allowance, so a shop
-whose rates equal the job's allowances will often need a top-up.
-
-A jam that was out of reach gets a warning after the report, unless the run was stopped. Jams are
-numbered by their place in the shop, from 1:
-
-    printrun: warning: jam 1 did nothing: it ends within the setup sheets
-    printrun: warning: jam 2 did nothing: the run never reached it
-
-The first is for a jam whose last sheet is at most its stage's `setup_sheets`. Otherwise the second
-is for one that starts after the last sheet that its stage took of that section, or the binder's
-last set. **A jam that falls within a later setup does nothing either, but gets no warning.**
-
-## What's proved
-
-These hold for any job, any waste and any order of counts. A *count* is a machine's report of how
-many sheets of a batch it spoiled. The *target* is the booklets ordered, or if some section lacks the
-paper for that, the most that it could still make.
+The rules below are proved, so they hold for any job, any waste and any order of counts. The
+*target* is the booklets ordered, or if some section lacks the paper for that, the most that it
+could still make.
 
 **Booklets and paper**
 - There are never more finished booklets than good copies of the scarcest section, or than were
@@ -201,19 +290,30 @@ is only tested: the starting quantity to the run, a machine's count or unfinishe
 planning, the rates, scrap and top-ups to the progress lines, and the outcome to the bill and the
 report.
 
-**Checked at run time:** the ranges in a job and a shop, that each count is within its batch, that
-only the job's machines ask for work, and that the machines are empty before the tally is made.
+**Checked at run time.** The program checks the ranges in a job and a shop, that each count is
+within its batch, that only the job's machines ask for work, and that the machines are empty before
+the tally is made.
 
-**Only tested:**
-- Reading the files and options, and their defaults.
-- That the machines work at the same time, that a waiting one is woken when there's work for it or
-  the run is over, and that idle ones don't slow a run down.
-- Stopping by a signal.
-- That the tally and the bill match what the machines were given.
-- The price of paper, and the estimate's quantities for folding and binding.
-- The text of the progress and the report, that its printed rows add up, and that each scrapped batch
+**Only tested.** Tests try each of these on some inputs, but there's no proof:
+- The files and options are read correctly, with their defaults.
+- The machines work at the same time, a waiting one is woken when there's work for it or the run is
+  over, and idle ones don't slow a run down.
+- A signal stops a run, which still reports.
+- The tally and the bill match what the machines were given.
+- The price of paper is right, and so are the estimate's quantities for folding and binding.
+- The progress and the report have the right text, the printed rows add up, and each scrapped batch
   gets a line.
-- Which warnings are given.
-- That the stand-ins follow the shop file's waste ranges, jams and timing, and the seed. A loss is
-  proved to be within a range, rounded outward to whole sheets, but not that it's the right stage's
-  range, nor that it's under the top of it where the shop has a jam for that section and stage.
+- The right warnings are given.
+- The stand-ins follow the shop file's waste ranges, jams and timing, and the seed. A loss is proved
+  to be within a range, rounded outward to whole sheets, but not that it's the right stage's range,
+  nor that it's under the top of it where the shop has a jam for that section and stage.
+
+## Working on it
+
+`stet prove --thorough` checks the proofs, and `stet test --thorough --scripts` runs all the tests.
+NOTES.md has the rules that must always hold, and the finer ones that this page leaves out.
+
+To read the code, start at src/main.stet. It hands a job to src/worker.stet, which has a task for
+each machine. Those share the state in src/floor.stet, whose parts make the decisions. Each module's
+tests are beside it, those in src/end_to_end/ run whole commands on a simulated computer, and the
+scripts in test/ run the built program.

@@ -1,5 +1,6 @@
 // The progress and the report of a run that neither learns nor scraps.
-import server/scenarios { CommandResult }
+import sim
+import server/scenarios { CommandResult, run_command, write_file }
 import ../job { Job }
 import ../main { expect_run, run_in, with_tool }
 import ../samples {
@@ -7,6 +8,60 @@ import ../samples {
   wasting,
 }
 import ../stand_ins { Jam, Shop }
+
+const catalogue: [u8] = embed "../../examples/catalogue.json"
+const bad_day: [u8] = embed "../../examples/bad-day.json"
+
+test "README.md's example runs as it's shown there" with scenarios {
+  sim.set_max_delay(0ms)
+  progress = """
+    press 1 sets up for cover
+    press 2 sets up for pages 1-16
+    folder 1 sets up for cover
+    folder 2 sets up for pages 1-16
+    press 2 spoiled 12 of 250 (pages 1-16)
+      extending the run of pages 1-16 by 33 sheets
+    press 1 spoiled 181 of 250 (cover)
+      extending the run of cover by 208 sheets
+    press 2 sets up for pages 17-32
+    press 2 spoiled 12 of 250 (pages 17-32)
+      extending the run of pages 17-32 by 35 sheets
+    folder 2 spoiled 199 of 250 (pages 1-16)
+      paying for another setup to print 335 sheets of pages 1-16
+    press 1 sets up for pages 1-16
+    folder 1 sets up for pages 17-32
+    binder 1 sets up for booklets
+
+    """
+  expected = """
+    Spring catalogue: 5,000 booklets of 3 sections
+    Finished 5,000 booklets.
+
+                    Sheets  Sheets           Spoiled  Spoiled  Spoiled  Left    Left
+    Section      estimated    used   Bound  printing  folding  binding  flat  folded
+    cover            5,560   5,768   5,000       498      128       83     0      59
+    pages 1-16       5,560   5,928   5,000       463      350       83     0      32
+    pages 17-32      5,560   5,595   5,000       305      129       83     0      78
+    Total           16,680  17,291  15,000     1,266      607      249     0     169
+
+    Cost           Estimate    Actual  Difference
+    Paper          1,473.40  1,527.71      +54.31
+    Press setups     255.00    340.00      +85.00
+    Printing         300.24    311.24      +11.00
+    Folder setups     75.00     75.00        0.00
+    Folding          118.06    120.19       +2.13
+    Binder setup      45.00     45.00        0.00
+    Binding          163.26    162.66       -0.60
+    Total          2,429.96  2,581.80     +151.84
+
+    """
+  with_tool(() => {
+    write_file("job", catalogue)
+    write_file("shop", bad_day)
+    expect run_command("run job shop --seed 7")
+      == CommandResult { stdout: expected, stderr: progress }
+  })
+}
 
 test "run reports each decision, and then the outcome against the estimate" with scenarios {
   with_tool(() => {
