@@ -85,12 +85,12 @@ of the rest was paper.
 
 ### Which figures can differ between runs
 
-The heading, Sheets estimated and the Estimate column depend only on the job. The rest depends on
-the waste, which the seed picks. But the machines really do race, and the order of their counts can
-change the batches and the top-ups. So even with one seed, the progress lines, the sheets used,
-spoiled and left, and the actual costs can differ. So can the waste table of a job that learns and,
-if paper is tight, the booklets finished. That's most likely at high speeds or on a busy computer.
-The example above normally repeats exactly.
+The report's first line, Sheets estimated and the Estimate column depend only on the job. The rest
+depends on the waste, which the seed picks. But the machines really do race, and the order of their
+counts can change the batches and the top-ups. So even with one seed, the progress lines, the sheets
+used, spoiled and left, and the actual costs can differ. So can the waste table of a job that learns
+and, if paper is tight, the booklets finished. That's most likely at high speeds or on a busy
+computer. The example above normally repeats exactly.
 
 ### Options, stops and exit codes
 
@@ -225,9 +225,9 @@ one spoiled sheet is enough.
 
 ## What's proved, and what's only tested
 
-The rules below are proved, so they hold for any job, any waste and any order of counts. The
-*target* is the booklets ordered, or if some section lacks the paper for that, the most that it
-could still make.
+The rules in the next five lists are proved, so they hold for any job, any waste and any order of
+counts. The *target* is the booklets ordered, or if some section lacks the paper for that, the most
+that it could still make.
 
 **Booklets and paper**
 - There are never more finished booklets than good copies of the scarcest section, or than were
